@@ -1,0 +1,62 @@
+// The land-use grid, and the text that it's read from.
+import ./tiles { Cell, Tile }
+
+pub table Use | symbol: u8 | is_green: Bool {
+  park        | 'p'        | true
+  woods       | 'w'        | true
+  building    | '#'        | false
+  street      | '.'        | false
+  water       | '~'        | false
+}
+
+pub type Side = Size where it >= 1
+
+// `cells` is in reading order.
+pub type Grid { pub readonly width: Side, pub readonly height: Side, cells: List<Use> }
+
+pub fn Grid.whole(self) -> Tile { Tile { top: 0, left: 0, bottom: @height, right: @width } }
+
+// The cell's position in reading order.
+pub fn Grid.index(self, cell: Cell) -> Size {
+  require cell.row < @height, cell.column < @width
+
+  cell.row * @width + cell.column
+}
+
+pub fn Grid.at(self, cell: Cell) -> Use { @cells[@index(cell)] }
+
+// Lines and columns count from 1, as in an editor.
+pub type ParseError =
+  | empty
+  | uneven(line: Int, width: Int, expected: Int)
+  | unknown_symbol(line: Int, column: Int)
+
+pub ParseError is Shown {
+  fn text(self) -> LogLine {
+    match self {
+      :empty => "the map has no cells on its first line"
+      :uneven(line, width, expected) => "line {line} is {width} wide, but line 1 is {expected} wide"
+      :unknown_symbol(line, column) => "line {line}, column {column}: expected one of p w # . ~"
+    }
+  }
+}
+
+// Reads a line for each row, with a symbol for each cell. Lines end with LF or CR LF.
+pub fn parse(text: [u8]) -> Grid {
+  var cells = List<Use>(), width = 0, height = 0
+  for raw_line in (text.strip_suffix("\n") else text).split('\n') {
+    line = raw_line.strip_suffix("\r") else raw_line
+    height += 1
+    for index, symbol in line {
+      cells.push(use_of(symbol) else fail ParseError.unknown_symbol(height, index + 1))
+    }
+
+    if height == 1 { width = line.size }
+    if width == 0 { fail ParseError.empty }
+    if line.size != width { fail ParseError.uneven(height, line.size, width) }
+  }
+
+  Grid { width, height, cells }
+}
+
+fn use_of(symbol: u8) -> Use? { Use.all.first_where(it => it.symbol == symbol) }
