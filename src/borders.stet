@@ -1,0 +1,35 @@
+// Names each line between two cells. Both cells give it the same name, whatever the sizes of their
+// tiles, so that's all the collector needs to match up shapes.
+import ./tiles { Cell }
+
+pub type Side = top | bottom | left | right
+
+// The line, one cell long, that runs right or down from the top left corner of a cell.
+pub data Border { row: Int, column: Int, runs: Direction }
+pub type Direction = across | down
+
+pub fn border_of(cell: Cell, side: Side) -> Border {
+  match side {
+    :top => Border { row: cell.row, column: cell.column, runs: :across }
+    :bottom => Border { row: cell.row + 1, column: cell.column, runs: :across }
+    :left => Border { row: cell.row, column: cell.column, runs: :down }
+    :right => Border { row: cell.row, column: cell.column + 1, runs: :down }
+  }
+}
+
+// Two cells only share a border if they're one step apart, so a corner is never enough.
+pub proof fn only_neighbors_share_a_border(a: Cell, side_a: Side, b: Cell, side_b: Side) {
+  require a != b, border_of(a, side_a) == border_of(b, side_b)
+
+  claim (a.row - b.row).abs() + (a.column - b.column).abs() == 1
+}
+
+pub proof fn neighbors_share_a_border(a: Cell, b: Cell) {
+  claim if b.row == a.row + 1 and b.column == a.column {
+    border_of(a, :bottom) == border_of(b, :top)
+  }
+
+  claim if b.row == a.row and b.column == a.column + 1 {
+    border_of(a, :right) == border_of(b, :left)
+  }
+}
