@@ -3,7 +3,7 @@ import random
 import ./allowance { Allowance, Meter }
 import ./labeling { Summary }
 import ./land { Grid }
-import ./tiles { Tile }
+import ./tiles { Cell, Tile }
 
 pub const ample = Allowance { memory: 1 << 40, time: 1h }
 
@@ -36,4 +36,25 @@ pub fn grid_of(text: Str) -> Grid {
 pub fn summary_of(grid: Grid, tile: Tile) -> Summary {
   var meter = Meter.new(ample, 1)
   labeling.label(grid, tile, edit meter) catch _ { panic("the allowance is ample") }
+}
+
+// A tile, named by which quarter to take at each step down from the whole map.
+pub type Quarter = Int where 0 <= it <= 3
+pub type Descent = List<Quarter> where it.size <= 3
+
+pub fn descend(whole: Tile, descent: [Quarter]) -> Tile {
+  var tile = whole
+  for choice in descent {
+    quarters = tile.quarters()
+    tile = quarters[choice % quarters.size]
+  }
+
+  tile
+}
+
+pub fn cells_of(tile: Tile) -> List<Cell> {
+  List.filled_by(tile.area(), index => Cell {
+    row: tile.top + index / tile.width(),
+    column: tile.left + index % tile.width(),
+  })
 }
