@@ -1,0 +1,36 @@
+// What the nodes say to each other. A node has no clock and no network of its own: it's handed a
+// message or an alarm, and puts what it wants done in an Outbox.
+import ./allowance { Excess }
+import ./labeling { Summary }
+import ./tiles { Tile }
+
+pub type Node = dispatcher | collector | worker(Size)
+
+// One worker's turn at one tile. Later jobs have higher numbers.
+pub data Job { number: Size, worker: Size, tile: Tile }
+
+// Any of these may be lost, repeated or late. Only `assign` is resent on a timer. Each of the
+// others answers the one before, so a repeated `assign` makes up for any loss.
+pub type Message =
+  | assign(Job)
+  | give_up(Job, Excess)
+  | labeled(Job, Frozen<Summary>)
+  | counted(Tile)
+
+// Who sends the message, and who gets it.
+pub fn Message.route(self) -> (Node, Node) {
+  match self {
+    :assign(job) => (:dispatcher, :worker(job.worker))
+    :give_up(job, _) => (:worker(job.worker), :dispatcher)
+    :labeled(job, _) => (:worker(job.worker), :collector)
+    :counted(_) => (:collector, :dispatcher)
+  }
+}
+
+// A node's reminder to itself, which doesn't cross the network.
+pub type Alarm = work_done(Job)
+
+pub data Outbox { messages: List<Message> = [], alarms: List<(Duration, Alarm)> = [] }
+
+pub fn Outbox.send(edit self, take message: Message) { @messages.push(message) }
+pub fn Outbox.set_alarm(edit self, after: Duration, alarm: Alarm) { @alarms.push((after, alarm)) }
