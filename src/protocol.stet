@@ -30,7 +30,21 @@ pub fn Message.route(self) -> (Node, Node) {
 // A node's reminder to itself, which doesn't cross the network.
 pub type Alarm = work_done(Job)
 
-pub data Outbox { messages: List<Message> = [], alarms: List<(Duration, Alarm)> = [] }
+// What a node has decided, for the trace and the totals.
+pub type Decision = accepted(Tile) | dropped(Tile, Overlap)
+
+pub table Overlap | text: Str {
+  repeat          | "it counts already"
+  parent_counts   | "a larger tile counts already"
+  quarter_counts  | "it's late, and a part of it counts already"
+}
+
+pub data Outbox {
+  messages: List<Message> = [],
+  alarms: List<(Duration, Alarm)> = [],
+  decisions: List<Decision> = [],
+}
 
 pub fn Outbox.send(edit self, take message: Message) { @messages.push(message) }
 pub fn Outbox.set_alarm(edit self, after: Duration, alarm: Alarm) { @alarms.push((after, alarm)) }
+pub fn Outbox.record(edit self, decision: Decision) { @decisions.push(decision) }

@@ -1,0 +1,54 @@
+// The rules that the collector follows. It never sees the map, only the workers' summaries.
+import ./labeling { Summary }
+import ./patchwork { Patchwork }
+import ./protocol { Outbox, Overlap }
+import ./stitching { Stitched, Stitcher }
+import ./tiles { Cell, Tile, times_covered }
+
+pub type Collector { patchwork: Patchwork, stitcher: Stitcher }
+
+// `tiles` is in the order of their first cells.
+pub data Findings { tiles: List<Tile>, stitched: Stitched }
+
+pub fn Collector.new(whole: Tile) -> Collector {
+  claim result.patchwork.whole == whole
+
+  Collector { patchwork: Patchwork.new(whole), stitcher: Stitcher.new() }
+}
+
+pub fn Collector.on_labeled(edit self, summary: Summary, edit outbox: Outbox) {
+  claim @patchwork.whole == old @patchwork.whole
+
+  // A result's shapes are stitched in once if its tile is accepted, and otherwise not at all.
+  claim before Stitcher.add(_, added) { Patchwork.accept(_, added.tile) returned true }
+  claim Stitcher.add.calls.size == @patchwork.accepted.size - old @patchwork.accepted.size
+
+  tile = summary.tile
+  is_accepted = @patchwork.accept(tile)
+  if is_accepted { @stitcher.add(summary) }
+
+  // A tile with only a part covered needs no answer, since the dispatcher has quartered it.
+  covering = @patchwork.covering(tile)
+  if covering is some(counted) { outbox.send(:counted(counted)) }
+  outbox.record(if is_accepted { :accepted(tile) } else { :dropped(tile, overlap(tile, covering)) })
+}
+
+fn overlap(dropped: Tile, covering: Tile?) -> Overlap {
+  counted = covering else return :quarter_counts
+  if counted == dropped { :repeat } else { :parent_counts }
+}
+
+// None until the whole map is covered.
+pub fn Collector.findings(self) -> Findings? {
+  claim if result is some(findings) {
+    every cell: Cell {
+      times_covered(findings.tiles, cell) == if @patchwork.whole.holds(cell) { 1 } else { 0 }
+    }
+  }
+
+  if not @patchwork.is_complete() { return none }
+  Findings {
+    tiles: @patchwork.accepted.keys().sorted_by(tile => tile.first_cell()),
+    stitched: @stitcher.finish(),
+  }
+}
