@@ -28,10 +28,16 @@ pub fn Message.route(self) -> (Node, Node) {
 }
 
 // A node's reminder to itself, which doesn't cross the network.
-pub type Alarm = work_done(Job)
+pub type Alarm = work_done(Job) | follow_up(Job)
 
 // What a node has decided, for the trace and the totals.
-pub type Decision = accepted(Tile) | dropped(Tile, Overlap)
+pub type Decision = assigned(Job) | quartered(Tile, Cause) | accepted(Tile) | dropped(Tile, Overlap)
+
+pub table Cause | text: Str {
+  memory        | "it needs too much memory"
+  time          | "it takes too long"
+  silence       | "no answer came"
+}
 
 pub table Overlap | text: Str {
   repeat          | "it counts already"
