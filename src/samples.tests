@@ -1,8 +1,11 @@
 // Maps and summaries for the other modules' tests.
 import random
 import ./allowance { Allowance, Meter }
+import ./audit
+import ./collector { Findings }
 import ./labeling { Summary }
 import ./land { Grid }
+import ./single_machine
 import ./tiles { Cell, Tile }
 
 pub const ample = Allowance { memory: 1 << 40, time: 1h }
@@ -57,4 +60,10 @@ pub fn cells_of(tile: Tile) -> List<Cell> {
     row: tile.top + index / tile.width(),
     column: tile.left + index % tile.width(),
   })
+}
+
+// Checks a finished survey's tiles cell by cell, and its spaces against the single machine.
+pub fn expect_right(grid: Grid, findings: Findings) {
+  expect findings.tiles.flat_map(cells_of).sorted() == cells_of(grid.whole())
+  expect audit.agrees(grid, findings.stitched, single_machine.measure(grid))
 }

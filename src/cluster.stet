@@ -1,0 +1,46 @@
+// All of the nodes, and which of their rules each message and alarm sets off.
+import ./allowance { Allowance, max_slowness }
+import ./collector { Collector }
+import ./dispatcher { Dispatcher }
+import ./land { Grid }
+import ./protocol { Alarm, Message, Outbox }
+import ./worker { Worker }
+
+pub type WorkerCount = Size where it >= 1, "must be at least 1"
+
+pub type Cluster {
+  pub readonly dispatcher: Dispatcher,
+  pub readonly collector: Collector,
+  workers: List<Worker>,
+}
+
+// `interval` is the time between the dispatcher's follow-ups. The workers differ in speed.
+pub fn Cluster.start(
+  grid: Grid,
+  workers: WorkerCount,
+  allowance: Allowance,
+  interval: Duration,
+  edit outbox: Outbox,
+) -> Cluster {
+  Cluster {
+    dispatcher: Dispatcher.start(grid.whole(), workers, interval, edit outbox),
+    collector: Collector.new(grid.whole()),
+    workers: List.filled_by(workers, number => Worker.new(allowance, 1 + number % max_slowness)),
+  }
+}
+
+pub fn Cluster.deliver(edit self, message: Message, grid: Grid, edit outbox: Outbox) {
+  match message {
+    :assign(job) => @workers[job.worker].on_assign(job, grid, edit outbox)
+    :give_up(job, excess) => @dispatcher.on_give_up(job, excess, edit outbox)
+    :labeled(_, summary) => @collector.on_labeled(summary.value, edit outbox)
+    :counted(tile) => @dispatcher.on_counted(tile, edit outbox)
+  }
+}
+
+pub fn Cluster.ring(edit self, alarm: Alarm, edit outbox: Outbox) {
+  match alarm {
+    :work_done(job) => @workers[job.worker].on_work_done(job, edit outbox)
+    :follow_up(job) => @dispatcher.on_follow_up(job, edit outbox)
+  }
+}

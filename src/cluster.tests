@@ -1,0 +1,80 @@
+// Here an adversary takes the place of the network and the clock. It may hold any message for any
+// time, and ring any alarm early or late.
+import random
+import ./protocol { Decision }
+import ./samples { Speckled, expect_right }
+
+type Move = deliver(u8) | deliver_a_copy(u8) | lose(u8) | ring(u8)
+type FewWorkers = Int where 1 <= it <= 4
+type TightMemory = Int where 33 <= it <= 2000
+
+// The outbox is never emptied, so it holds whatever is still under way.
+type Game { grid: Grid, cluster: Cluster, pending: Outbox }
+
+fn Game.new(grid: Grid, workers: WorkerCount, memory: TightMemory) -> Game {
+  var pending = Outbox {}
+  cluster = Cluster.start(grid, workers, Allowance { memory, time: 1ms }, 1s, edit pending)
+  Game { grid, cluster, pending }
+}
+
+fn Game.play(edit self, move: Move) {
+  match move {
+    :deliver(pick) | :deliver_a_copy(pick) | :lose(pick) => if not @pending.messages.is_empty() {
+      message = @pending.messages.remove(Int(pick) % @pending.messages.size)
+      if move is :deliver_a_copy(_) { @pending.send(message) }
+      if move is not :lose(_) { @cluster.deliver(message, @grid, edit @pending) }
+    }
+    :ring(pick) => if not @pending.alarms.is_empty() {
+      (_, alarm) = @pending.alarms.remove(Int(pick) % @pending.alarms.size)
+      @cluster.ring(alarm, edit @pending)
+    }
+  }
+}
+
+// Plays fair until nothing is left to happen, and then checks the outcome.
+fn Game.finish(edit self) {
+  while not (@pending.messages.is_empty() and @pending.alarms.is_empty()) {
+    @play(if @pending.messages.is_empty() { :ring(0) } else { :deliver(0) })
+  }
+
+  expect @cluster.dispatcher.is_finished()
+  expect_right(@grid, @cluster.collector.findings() else panic("the survey didn't finish"))
+}
+
+test "whatever the adversary does first, the survey ends right" (
+  map: Speckled,
+  workers: FewWorkers,
+  memory: TightMemory,
+  moves: List<Move>,
+) {
+  var game = Game.new(map.grid(), workers, memory)
+  for move in moves { game.play(move) }
+  game.finish()
+}
+
+test "long random games end right, with races won by parents and by quarters" {
+  var decisions = List<Decision>()
+  for seed in 0..60 {
+    var rng = random.new(seed)
+    var game =
+      Game.new(Speckled { width: 13, height: 10, green: 6, seed: u16(seed) }.grid(), 4, 600)
+    for _ in 0..400 {
+      pick = u8(rng.below(256))
+      moves: List<Move> = [
+        :deliver(pick),
+        :deliver_a_copy(pick),
+        :lose(pick),
+        :ring(pick),
+        :ring(pick),
+      ]
+      game.play(moves[rng.below(moves.size)])
+    }
+
+    game.finish()
+    decisions.extend(game.pending.decisions)
+  }
+
+  for overlap in protocol.Overlap.all {
+    expect decisions.any(decision => decision is :dropped(_, reason) and reason == overlap)
+  }
+}
