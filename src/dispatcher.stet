@@ -5,18 +5,18 @@ import ./protocol { Cause, Job, Outbox }
 import ./tiles { Tile }
 
 // How many intervals a job gets on a healthy network before it's given up for lost.
-const least_patience = 3
+const least_patience = 3.0
 
 pub type Dispatcher {
-  interval: Duration,   // between follow-ups of a job
-  patience: Duration,   // how long a job that starts now will be waited for
-  waiting: List<Tile>,  // the last is assigned first, which keeps the list short
+  interval: Duration,              // between follow-ups of a job
+  patience: F64 = least_patience,  // how many intervals a job that starts now will be given
+  waiting: List<Tile>,             // the last is assigned first, which keeps the list short
   running: Map<Tile, Watch> = Map(),
   idle: Deque<Size>,
   next_number: Size = 0,
 }
 
-type Watch { job: Job, patience: Duration, waited: Duration = 0s }
+type Watch { job: Job, patience: F64, waited: F64 = 0.0 }
 
 // `interval` should be long enough for a job to be done and counted if no message goes astray.
 pub fn Dispatcher.start(
@@ -29,13 +29,7 @@ pub fn Dispatcher.start(
 
   var idle = Deque<Size>()
   for worker in 0..workers { idle.push_back(worker) }
-  var dispatcher = Dispatcher {
-    interval,
-    patience: interval * least_patience,
-    waiting: [whole],
-    idle,
-  }
-
+  var dispatcher = Dispatcher { interval, waiting: [whole], idle }
   dispatcher.assign_waiting(edit outbox)
   dispatcher
 }
@@ -57,11 +51,11 @@ pub fn Dispatcher.on_give_up(edit self, job: Job, excess: Excess, edit outbox: O
 pub fn Dispatcher.on_follow_up(edit self, job: Job, edit outbox: Outbox) {
   edit watch = @running.get(job.tile) else return
   if watch.job != job { return }
-  watch.waited += @interval
+  watch.waited += 1.0
   if watch.waited < watch.patience { return @send(job, edit outbox) }
 
   // Without backing off, a bad network would shred the whole map into single cells.
-  @patience = max(@patience, watch.patience * 2)
+  @patience = max(@patience, watch.patience * 2.0)
   @quarter(job, :silence, edit outbox)
 }
 
@@ -76,7 +70,7 @@ pub fn Dispatcher.on_counted(edit self, counted: Tile, edit outbox: Outbox) {
     @release(job)
 
     // Patience falls far more slowly than it rises, so that few jobs run out of it.
-    @patience = max(@patience - @patience / 16, @interval * least_patience)
+    @patience = max(@patience * 15.0 / 16.0, least_patience)
   }
 
   @assign_waiting(edit outbox)

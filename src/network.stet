@@ -1,5 +1,6 @@
 // A network that loses, repeats, delays and reorders messages, but never alters one.
 import random
+import ./instant { Instant }
 import ./protocol { Node }
 
 pub type Percent = Int where 0 <= it <= 100, "must be from 0 to 100"
@@ -16,7 +17,7 @@ pub data Faults {
 pub data Traffic { sent: Int = 0, lost: Int = 0, repeated: Int = 0, stalled: Int = 0 }
 
 // Each route's time is cut into spells, and it's either open or stalled for the whole of one.
-type Spell { ends: Duration, is_stalled: Bool }
+type Spell { ends: Instant, is_stalled: Bool }
 
 const longest_spell = 2s
 
@@ -32,7 +33,7 @@ pub fn Network.new(faults: Faults, seed: Int) -> Network {
 }
 
 // Returns the time at which each copy of a message arrives, if any does.
-pub fn Network.carry(edit self, route: (Node, Node), now: Duration) -> List<Duration> {
+pub fn Network.carry(edit self, route: (Node, Node), now: Instant) -> List<Instant> {
   @traffic.sent += 1
   if @happens(@faults.loss) {
     @traffic.lost += 1
@@ -43,18 +44,18 @@ pub fn Network.carry(edit self, route: (Node, Node), now: Duration) -> List<Dura
   if spell.is_stalled { @traffic.stalled += 1 }
   leaves = if spell.is_stalled { spell.ends } else { now }
 
-  var arrivals: List<Duration> = [leaves + @up_to(@faults.delay)]
+  var arrivals: List<Instant> = [leaves.after(@up_to(@faults.delay))]
   if @happens(@faults.repeats) {
     @traffic.repeated += 1
-    arrivals.push(leaves + @up_to(@faults.delay))
+    arrivals.push(leaves.after(@up_to(@faults.delay)))
   }
 
   arrivals
 }
 
-fn Network.spell(edit self, route: (Node, Node), now: Duration) -> Spell {
+fn Network.spell(edit self, route: (Node, Node), now: Instant) -> Spell {
   if @spells.get(route) is some(spell) and now < spell.ends { return spell }
-  spell = Spell { ends: now + @up_to(longest_spell), is_stalled: @happens(@faults.stalls) }
+  spell = Spell { ends: now.after(@up_to(longest_spell)), is_stalled: @happens(@faults.stalls) }
   @spells[route] = spell
   spell
 }

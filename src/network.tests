@@ -1,10 +1,12 @@
+import ./instant { start }
+
 const perfect = Faults { loss: 0, repeats: 0, stalls: 0, delay: 0s }
 const to_collector = (Node.worker(0), Node.collector)
 
 test "a perfect network delivers each message once, at once" {
   var network = Network.new(perfect, 1)
   for count in 0..100 {
-    expect network.carry(to_collector, 1s * count) == [1s * count]
+    expect network.carry(to_collector, start.after(1s * count)) == [start.after(1s * count)]
   }
 
   expect network.traffic == Traffic { sent: 100 }
@@ -12,7 +14,7 @@ test "a perfect network delivers each message once, at once" {
 
 test "about the asked share of messages is lost or repeated, and the totals say how many" {
   var network = Network.new(Faults { ..perfect, loss: 20, repeats: 50 }, 1)
-  copies = List.filled_by(1000, _ => network.carry(to_collector, 0s).size)
+  copies = List.filled_by(1000, _ => network.carry(to_collector, start).size)
   lost = copies.count(count => count == 0)
   repeated = copies.count(count => count == 2)
   expect 160 < lost < 240 and 350 < repeated < 450
@@ -21,16 +23,19 @@ test "about the asked share of messages is lost or repeated, and the totals say 
 
 test "delays stay within their limit, and reorder messages" {
   var network = Network.new(Faults { ..perfect, delay: 10ms }, 1)
-  arrivals = List.filled_by(100, count => network.carry(to_collector, 1ms * count)[0])
-  for count, arrival in arrivals { expect 1ms * count <= arrival <= 1ms * count + 10ms }
+  arrivals = List.filled_by(100, count => network.carry(to_collector, start.after(1ms * count))[0])
+  for count, arrival in arrivals {
+    expect start.after(1ms * count) <= arrival <= start.after(1ms * count + 10ms)
+  }
+
   expect not arrivals.is_sorted()
 }
 
 test "a stalled route lets its messages go together" {
   var network = Network.new(Faults { ..perfect, stalls: 100 }, 1)
-  released = network.carry(to_collector, 0s)[0]
-  expect 0s < released <= 2s
-  expect network.carry(to_collector, released - 1us) == [released]
-  expect network.carry((:worker(1), :collector), 0s) != [released]
+  released = network.carry(to_collector, start)[0]
+  expect start < released <= start.after(2s)
+  expect network.carry(to_collector, released.after(-1us)) == [released]
+  expect network.carry((:worker(1), :collector), start) != [released]
   expect network.traffic == Traffic { sent: 3, stalled: 3 }
 }

@@ -1,0 +1,71 @@
+// Runs the nodes over the faulty network, in simulated time that starts at 0.
+import ./allowance { Allowance }
+import ./cluster { Cluster, WorkerCount }
+import ./collector { Findings }
+import ./instant { Instant }
+import ./land { Grid }
+import ./network { Faults, Network, Traffic }
+import ./protocol { Alarm, Decision, Message, Outbox }
+import ./tiles { Cell, times_covered }
+
+pub data Setup { workers: WorkerCount, allowance: Allowance, faults: Faults, seed: Int }
+
+// `covered_at` is when the collector accepted its last tile.
+pub data Outcome { findings: Findings, covered_at: Instant, traffic: Traffic }
+
+type Happening = arrival(Message) | alarm(Alarm)
+
+// `order` breaks ties, so that a run can be repeated exactly.
+type Event { at: Instant, order: Int, happening: Happening }
+type Agenda { events: Heap<Event> = Heap(), scheduled: Int = 0 }
+
+// The run goes on until nothing is left under way, so every late result gets to the collector
+// before its findings are read.
+pub fn run(grid: Grid, setup: Setup, on_decision: fn(Instant, Decision)) -> Outcome {
+  // The accepted tiles cover every cell of the map exactly once, and nothing else.
+  claim every cell: Cell {
+    times_covered(result.findings.tiles, cell)
+      == if cell.row < grid.height and cell.column < grid.width { 1 } else { 0 }
+  }
+
+  var outbox = Outbox {}, agenda = Agenda {}, now = instant.start, covered_at = instant.start
+  var net = Network.new(setup.faults, setup.seed)
+  var nodes =
+    Cluster.start(grid, setup.workers, setup.allowance, follow_up_interval(setup), edit outbox)
+  loop {
+    for decision in outbox.decisions {
+      if decision is :accepted(_) { covered_at = now }
+      on_decision(now, decision)
+    }
+
+    for (wait, alarm) in outbox.alarms { agenda.add(now.after(wait), :alarm(alarm)) }
+    for message in outbox.messages {
+      for arrives in net.carry(message.route(), now) { agenda.add(arrives, :arrival(message)) }
+    }
+
+    event = agenda.events.pop(is_earlier) else break
+    now = event.at
+    outbox = Outbox {}
+    match event.happening {
+      :arrival(message) => nodes.deliver(message, grid, edit outbox)
+      :alarm(alarm) => nodes.ring(alarm, edit outbox)
+    }
+  }
+
+  findings =
+    nodes.collector.findings() else panic("the dispatcher follows up until the map is covered")
+  Outcome { findings, covered_at, traffic: net.traffic }
+}
+
+// A job takes three messages and at most the time allowance. The margin keeps a small allowance on
+// a quick network from flooding a stalled route with follow-ups.
+fn follow_up_interval(setup: Setup) -> Duration {
+  setup.allowance.time + setup.faults.delay * 3 + 50ms
+}
+
+fn Agenda.add(edit self, at: Instant, take happening: Happening) {
+  @events.push(Event { at, order: @scheduled, happening }, is_earlier)
+  @scheduled += 1
+}
+
+fn is_earlier(a: Event, b: Event) -> Bool { (a.at, a.order) < (b.at, b.order) }
