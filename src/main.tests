@@ -1,0 +1,108 @@
+// These tests run the real main on a simulated machine.
+import server/scenarios { CommandResult, run_command }
+import ./protocol
+
+const park = "pp..\npw.#\n..pp\n~.pp\n.ppp\n"
+const perfect = "--loss 0 --repeats 0 --stalls 0 --delay 0s"
+
+fn with_tool(scene: fn()) {
+  scenarios.run(main, autostart: false, files: [("park", park)], scene)
+}
+
+fn refusal(message: Str) -> CommandResult {
+  CommandResult { exit_code: 2, stderr: "map-tiles: {message}\n" }
+}
+
+test "prints each green space's area, and the patchwork" with scenarios {
+  expected = """
+    Green spaces, largest first
+    area  x  y
+       7  2  2
+       4  0  0
+
+    Patchwork
+    width  height  x  y
+        2       3  0  0
+        2       3  2  0
+        2       2  0  3
+        2       2  2  3
+
+    Summary
+    green spaces: 2, with 11 of the map's 20 cells
+    tiles accepted: 4, the last at 0.000168s
+    tiles quartered: 1 for memory, 0 for time, 0 for silence
+    results dropped: 0 late, 0 inside a larger tile, 0 repeated
+    messages: 14 sent, 0 lost, 0 repeated, 0 stalled
+    areas and connections match a single machine's
+
+    """
+  with_tool(() => {
+    options = "--workers 1 --memory 70 {perfect}"
+    expect run_command("measure park {options}") == CommandResult { stdout: expected }
+    expect run_command("measure {options}", input: park) == CommandResult { stdout: expected }
+  })
+}
+
+test "traces each decision before the report" with scenarios {
+  expected = """
+    0.000000s dispatcher assigns 2x1 at (0, 0) to worker 1
+    0.000002s dispatcher quarters 2x1 at (0, 0): it needs too much memory
+    0.000002s dispatcher assigns 1x1 at (0, 0) to worker 2
+    0.000002s dispatcher assigns 1x1 at (1, 0) to worker 1
+    0.000003s collector accepts 1x1 at (1, 0)
+    0.000044s collector accepts 1x1 at (0, 0)
+    Green spaces
+    """
+  with_tool(() => {
+    expect run_command("measure --trace --workers 2 --memory 33 {perfect}", input: "p.").stdout
+      .starts_with(expected)
+  })
+}
+
+test "the summary's totals are those of the trace" with scenarios {
+  with_tool(() => {
+    map = "pp.pp.p.p.ppp..p\n".repeat(16)
+    printed = run_command(
+      "measure --trace --memory 900 --time 1ms --loss 30 --stalls 30 --repeats 30",
+      input: map,
+    ).stdout
+    [memory, time, silence] =
+      protocol.Cause.all.map(cause => printed.count(cause.text)) else panic("three causes")
+    [repeated, inside, late] = protocol.Overlap.all.map(
+      overlap => printed.count(": {overlap.text}")
+    ) else panic("three overlaps")
+    expect [memory, time, silence, repeated, inside, late].all(count => count > 0)
+    expect printed.contains("{memory} for memory, {time} for time, {silence} for silence")
+    expect printed.contains("{late} late, {inside} inside a larger tile, {repeated} repeated")
+  })
+}
+
+test "a map with no green has no spaces" with scenarios {
+  with_tool(() => {
+    expect run_command("measure", input: "#.\n").stdout
+      .contains("green spaces: 0, with 0 of the map's 2 cells")
+  })
+}
+
+test "a map that can't be read is refused" with scenarios {
+  with_tool(() => {
+    expect run_command("measure nowhere") == refusal("\"nowhere\": no such file or folder")
+    expect run_command("measure", input: "") == refusal("the map has no cells on its first line")
+    expect run_command("measure", input: "pp\np")
+      == refusal("line 2 is 1 wide, but line 1 is 2 wide")
+    expect run_command("measure", input: "px")
+      == refusal("line 1, column 2: expected one of p w # . ~")
+  })
+}
+
+test "an option that's out of range is refused by name" with scenarios {
+  with_tool(() => {
+    for option in [
+      "--workers=0", "--memory=32", "--time=83us", "--loss=100", "--repeats=101", "--stalls=-1",
+      "--delay=-1s",
+    ] {
+      ran = run_command("measure park {option}")
+      expect ran.exit_code == 2 and ran.stdout == "" and ran.stderr.contains(option.cut('=').0)
+    }
+  })
+}

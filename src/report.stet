@@ -1,0 +1,71 @@
+// Words a survey's outcome, and the decisions along the way.
+import unicode
+import ./instant { Instant }
+import ./protocol { Cause, Decision, Overlap }
+import ./shapes { Shape }
+import ./simulation { Outcome }
+import ./tiles { Tile }
+
+pub data Tally { quartered: Map<Cause, Int> = Map(), dropped: Map<Overlap, Int> = Map() }
+
+pub fn Tally.add(edit self, decision: Decision) {
+  match decision {
+    :quartered(_, cause) => @quartered.increment(cause)
+    :dropped(_, overlap) => @dropped.increment(overlap)
+    :assigned(_) | :accepted(_) => {}
+  }
+}
+
+pub fn trace_line(at: Instant, decision: Decision) -> Text {
+  match decision {
+    :assigned(job) => "{at} dispatcher assigns {job.tile} to worker {job.worker + 1}"
+    :quartered(tile, cause) => "{at} dispatcher quarters {tile}: {cause.text}"
+    :accepted(tile) => "{at} collector accepts {tile}"
+    :dropped(tile, overlap) => "{at} collector drops {tile}: {overlap.text}"
+  }
+}
+
+// The summary comes last, so that it's still on the screen after the long lists.
+pub fn text(outcome: Outcome, tally: Tally) -> Text {
+  findings = outcome.findings
+  [
+    spaces_table(findings.stitched.spaces),
+    tiles_table(findings.tiles),
+    summary(outcome, tally),
+  ].join("\n")
+}
+
+fn spaces_table(spaces: [Shape]) -> Text {
+  var rows: List<List<Text>> = [["area", "x", "y"]]
+  for space in spaces.sorted_by(space => -space.area) {
+    rows.push(["{space.area}", "{space.first.column}", "{space.first.row}"])
+  }
+
+  "Green spaces, largest first\n" + unicode.format_table(rows, [:right, :right, :right])
+}
+
+fn tiles_table(tiles: [Tile]) -> Text {
+  var rows: List<List<Text>> = [["width", "height", "x", "y"]]
+  for tile in tiles {
+    rows.push(["{tile.width()}", "{tile.height()}", "{tile.left}", "{tile.top}"])
+  }
+
+  "Patchwork\n" + unicode.format_table(rows, [:right, :right, :right, :right])
+}
+
+fn summary(outcome: Outcome, tally: Tally) -> Text {
+  spaces = outcome.findings.stitched.spaces
+  tiles = outcome.findings.tiles
+  green = spaces.sum(space => Int(space.area))
+  traffic = outcome.traffic
+  """
+    Summary
+    green spaces: {spaces.size}, with {green} of the map's {tiles.sum(tile => tile.area())} cells
+    tiles accepted: {tiles.size}, the last at {outcome.covered_at}
+    tiles quartered: {count(tally.quartered, :memory)} for memory, {count(tally.quartered, :time)} for time, {count(tally.quartered, :silence)} for silence
+    results dropped: {count(tally.dropped, :quarter_counts)} late, {count(tally.dropped, :parent_counts)} inside a larger tile, {count(tally.dropped, :repeat)} repeated
+    messages: {traffic.sent} sent, {traffic.lost} lost, {traffic.repeated} repeated, {traffic.stalled} stalled
+    """
+}
+
+fn count<K: Key>(counts: Map<K, Int>, key: K) -> Int { counts.get(key) else 0 }
