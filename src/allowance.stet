@@ -11,7 +11,7 @@ pub const max_slowness = 4
 pub type Slowness = Int where 1 <= it <= max_slowness
 
 // A single cell can't be quartered, so the least allowance has to be enough for one.
-pub type Memory = Size where it >= 33, "must be at least 33 bytes, which one cell may need"
+pub type Memory = Int where it >= 33, "must be at least 33 bytes, which one cell may need"
 pub type Time = Duration where it >= 84us, "must be at least 84us, which one cell may need"
 pub data Allowance { memory: Memory, time: Time }
 

@@ -6,7 +6,7 @@ import ./land { Grid }
 import ./protocol { Alarm, Message, Outbox }
 import ./worker { Worker }
 
-pub type WorkerCount = Size where it >= 1, "must be at least 1"
+pub type WorkerCount = Int where 1 <= it <= 1 << 56, "must be from 1 to 2^56"
 
 pub type Cluster {
   pub readonly dispatcher: Dispatcher,

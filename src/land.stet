@@ -9,7 +9,7 @@ pub table Use | symbol: u8 | is_green: Bool {
   water       | '~'        | false
 }
 
-pub type Side = Size where it >= 1
+pub type Side = Int where 1 <= it <= 1 << 56, "must be from 1 to 2^56"
 
 // `cells` is in reading order.
 pub type Grid { pub readonly width: Side, pub readonly height: Side, cells: List<Use> }

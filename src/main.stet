@@ -3,8 +3,9 @@ import cli
 import io
 import ./allowance { Allowance, Memory, Time }
 import ./audit
+import ./city { City }
 import ./cluster { WorkerCount }
-import ./land
+import ./land { Side }
 import ./network { Delay, Faults, Loss, Percent }
 import ./report { Tally }
 import ./simulation { Setup }
@@ -12,7 +13,8 @@ import ./single_machine
 
 // Measures a map's connected green spaces with simulated workers on a faulty network.
 type Command =
-  | measure(Measure)  // survey a map, from FILE or standard input
+  | measure(Measure)   // survey a map, from FILE or standard input
+  | city(CityOptions)  // print a made-up map to survey
 
 data Measure {
   file: cli.File?,
@@ -27,7 +29,14 @@ data Measure {
   trace: Bool,               // print each decision as it's made
 }
 
+data CityOptions {
+  width: Side = 768,   // in cells
+  height: Side = 512,  // in cells
+  seed: Int = 1,       // chooses the city
+}
+
 Command is cli.Cli
+CityOptions is cli.Cli
 
 Measure is cli.Cli {
   file as "FILE",
@@ -67,9 +76,16 @@ fn measure(options: Measure) -> u8 {
   0
 }
 
+fn print_city(options: CityOptions) -> u8 {
+  city = City.new(options.width, options.height, options.seed)
+  for row in 0..options.height { Console.print(city.line(row)) }
+  0
+}
+
 fn main() -> u8 {
   command = cli.read<Command>("map-tiles") catch e { return cli.report(e) }
   match command {
     :measure(options) => measure(options)
+    :city(options) => print_city(options)
   }
 }

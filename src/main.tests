@@ -106,3 +106,11 @@ test "an option that's out of range is refused by name" with scenarios {
     }
   })
 }
+
+test "a made-up city can be measured" with scenarios {
+  with_tool(() => {
+    map = run_command("city --width 50 --height 30 --seed 3").stdout
+    expect run_command("measure", input: map).stdout.contains("of the map's 1500 cells")
+    expect run_command("city --width 0").exit_code == 2
+  })
+}

@@ -1,0 +1,17 @@
+fn text_of(width: Side, height: Side, seed: Int) -> Text {
+  city = City.new(width, height, seed)
+  List.filled_by(height, row => city.line(row)).join("\n")
+}
+
+type SmallSide = Int where 1 <= it <= 30
+
+test "any city reads back as a map of its size" (width: SmallSide, height: SmallSide, seed: Int) {
+  grid = land.parse(text_of(width, height, seed))
+  expect grid.width == width and grid.height == height
+}
+
+test "a city has every land use, and depends only on its seed" {
+  text = text_of(300, 200, 1)
+  expect Use.all.all(it => text.bytes.has(it.symbol))
+  expect text == text_of(300, 200, 1) and text != text_of(300, 200, 2)
+}
