@@ -7,6 +7,7 @@ import ./city { City }
 import ./cluster { WorkerCount }
 import ./land { Side }
 import ./network { Delay, Faults, Loss, Percent }
+import ./picture
 import ./report { Tally }
 import ./simulation { Setup }
 import ./single_machine
@@ -27,6 +28,7 @@ data Measure {
   delay: Delay = 20ms,       // the longest that a message travels
   seed: Int = 1,             // chooses the network's faults
   trace: Bool,               // print each decision as it's made
+  picture: cli.File?,        // draw the spaces and the patchwork as an SVG
 }
 
 data CityOptions {
@@ -55,7 +57,16 @@ fn Measure.setup(self) -> Setup {
   }
 }
 
+fn Measure.would_replace_map(self) -> Bool {
+  @file is some(map) and @picture is some(out) and io.is_same_file(map.path(), out.path())
+}
+
 fn measure(options: Measure) -> u8 {
+  would_replace_map = options.would_replace_map() catch e { return io.report(2, "map-tiles: {e}") }
+  if would_replace_map {
+    return cli.report(cli.invalid("map-tiles", "--picture names the map"))
+  }
+
   grid = land.parse(io.reader_or_stdin(options.file?.path()).read_all()) catch e {
     return io.report(2, "map-tiles: {e}")
   }
@@ -73,6 +84,11 @@ fn measure(options: Measure) -> u8 {
 
   Console.print(report.text(outcome, tally))
   Console.print("areas and connections match a single machine's")
+  if options.picture is some(out) {
+    svg = picture.draw(grid, answer, outcome.findings.tiles)
+    io.save(out.path(), svg.text()) catch e { return io.report(3, "map-tiles: {e}") }
+  }
+
   0
 }
 

@@ -1,5 +1,5 @@
 // These tests run the real main on a simulated machine.
-import server/scenarios { CommandResult, run_command }
+import server/scenarios { CommandResult, read_file, run_command }
 import ./protocol
 
 const park = "pp..\npw.#\n..pp\n~.pp\n.ppp\n"
@@ -112,5 +112,16 @@ test "a made-up city can be measured" with scenarios {
     map = run_command("city --width 50 --height 30 --seed 3").stdout
     expect run_command("measure", input: map).stdout.contains("of the map's 1500 cells")
     expect run_command("city --width 0").exit_code == 2
+  })
+}
+
+test "saves a picture, but never over the map" with scenarios {
+  with_tool(() => {
+    expect run_command("measure park --picture park.svg").exit_code == 0
+    expect read_file("park.svg") is some(svg) and svg.starts_with("<svg")
+    expect run_command("measure park --picture nowhere/park.svg").exit_code == 3
+    expect run_command("measure park --picture ./park")
+      == refusal("--picture names the map (see --help)")
+    expect read_file("park") == park
   })
 }

@@ -1,0 +1,67 @@
+// Draws the map as an SVG, with each green space in one shade and the patchwork on top.
+import markup
+import ./land { Grid, Use }
+import ./single_machine { Answer }
+import ./tiles { Cell, Tile }
+
+const longest_side_in_pixels = 1536
+
+// Spaces take these in turn, so those that start near each other differ.
+const greens: List<Text> = [
+  "#2e7d4f", "#8cc152", "#1b9e8a", "#5a8f29", "#c0cf3e", "#4fbf73", "#145a3c",
+]
+
+table ground_color(use: Use) -> Str? {
+  :park or :woods => none
+  :building       => "#ddd5c8"
+  :street         => "#faf8f3"
+  :water          => "#9cc7e8"
+}
+
+// The collector doesn't know single cells, so `answer` says which space each is in.
+pub fn draw(grid: Grid, answer: Answer, tiles: [Tile]) -> Html {
+  var layers = List<Html>()
+  for color, path in paths_by_color(grid, answer) {
+    layers.push("<path fill='{color}' d='{path}'/>\n")
+  }
+
+  outlines = tiles.map(rectangle).join("")
+  scale = F64(longest_side_in_pixels) / F64(max(grid.width, grid.height))
+  """
+    <svg xmlns="http://www.w3.org/2000/svg" viewBox="0 0 {grid.width} {grid.height}" shape-rendering="crispEdges"
+      width="{(F64(grid.width) * scale).ceil()}" height="{(F64(grid.height) * scale).ceil()}">
+    <title>{answer.spaces.size.with_noun("green space", "green spaces")} in {tiles.size.with_noun("tile", "tiles")}</title>
+    {layers}<path fill="none" stroke="#7a1f3d" vector-effect="non-scaling-stroke" d="{outlines}"/>
+    </svg>
+
+    """
+}
+
+// Each run of one color in a row is a rectangle in that color's path.
+fn paths_by_color(grid: Grid, answer: Answer) -> Map<Text, Text> {
+  var paths = Map<Text, Text>()
+  for row in 0..grid.height {
+    var column = 0
+    while column < grid.width {
+      left = column
+      color = color_at(grid, answer, Cell { row, column })
+      while column < grid.width and color_at(grid, answer, Cell { row, column }) == color {
+        column += 1
+      }
+
+      paths.get_or_insert(color, "")
+        .add(rectangle(Tile { top: row, left, bottom: row + 1, right: column }))
+    }
+  }
+
+  paths
+}
+
+fn color_at(grid: Grid, answer: Answer, cell: Cell) -> Str {
+  if answer.label_at(grid, cell) is some(label) { return greens[label % greens.size] }
+  ground_color(grid.at(cell)) else panic("every green cell has a label")
+}
+
+fn rectangle(tile: Tile) -> Text {
+  "M{tile.left} {tile.top}h{tile.width()}v{tile.height()}h-{tile.width()}z"
+}
