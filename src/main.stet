@@ -20,8 +20,8 @@ type Command =
 data Measure {
   file: cli.File?,
   workers: WorkerCount = 8,  // how many workers there are
-  memory: Memory = 8000,     // each worker's memory for one tile
-  time: Time = 10ms,         // each worker's time for one tile
+  memory: Memory = 9000,     // each worker's memory for one tile
+  time: Time = 25ms,         // each worker's time for one tile
   loss: Loss = 10,           // the share of messages that are lost
   repeats: Percent = 5,      // the share of messages that arrive twice
   stalls: Percent = 5,       // the share of the time that each route is stalled
