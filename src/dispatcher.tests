@@ -73,3 +73,13 @@ test "a silent single cell goes to the next worker, and the old job's news is ig
   expect outbox_of(outbox => dispatcher.on_give_up(old_job, :time, edit outbox)) == Outbox {}
   expect dispatcher.wait_out(Job { number: 1, worker: 1, tile: cell }) == 5
 }
+
+test "patience falls again as tiles are counted" {
+  var dispatcher = started(map, 1)
+  _ = dispatcher.wait_out(first_job)
+  for tile in map.quarters()[..3] {
+    _ = outbox_of(outbox => dispatcher.on_counted(tile, edit outbox))
+  }
+
+  expect dispatcher.wait_out(quarter_job(4, 0, 3)) == 4
+}

@@ -1,0 +1,15 @@
+#!/bin/sh
+# Surveys a city of 36 million cells, and then a smaller one on a network that loses nine messages
+# in ten. It runs in an empty folder.
+set -eu
+
+"$PROGRAM" city --width 6000 --height 6000 > city.txt
+"$PROGRAM" measure city.txt --workers 200 > out
+green=$(tr -cd pw < city.txt | wc -c)
+grep -q "with $((green)) of the map's 36000000 cells" out
+grep -q "match a single machine's" out
+
+# The dispatcher has to back off, or it would end with a tile for each of the 393,216 cells.
+"$PROGRAM" city | "$PROGRAM" measure --loss 90 > out
+tiles=$(sed -n 's/^tiles accepted: \([0-9]*\),.*/\1/p' out)
+test "$tiles" -lt 2000
