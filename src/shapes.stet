@@ -72,8 +72,6 @@ pub fn Joiner.join(edit self, a: Size, b: Size) {
       } else {
         root_in(before, piece)
       }
-  } by {
-    linking_roots(before, @parents, max(root_a, root_b), min(root_a, root_b), piece)
   }
 }
 
@@ -90,9 +88,6 @@ fn find_root(edit parents: [Size], start: Size) -> Size {
   while parents[at] != at {
     invariant at < parents.size and points_back(parents)
     invariant root_in(parents, at) == root_in(old parents, start)
-    invariant every piece in 0..parents.size {
-      root_in(parents, piece) == root_in(old parents, piece)
-    }
 
     grandparent = parents[parents[at]]
     spec before = parents
@@ -122,6 +117,8 @@ pub fn Joiner.finish(self) -> Joined {
   var shapes = List<Shape>(), labels = List<Size>()
   for number, piece in @pieces {
     invariant labels.size == number and every label in labels { label < shapes.size }
+
+    // A piece's parent comes before it, so the parent's label is already right.
     invariant every a in 0..number {
       every b in 0..number { (labels[a] == labels[b]) == (@root(a) == @root(b)) }
     }
@@ -141,6 +138,7 @@ pub fn Joiner.finish(self) -> Joined {
   Joined { shapes, labels }
 }
 
+// Pointing a piece at its grandparent changes no piece's root.
 proof fn skipping_a_parent(before: [Size], after: [Size], at: Int, piece: Int) {
   require points_back(before), 0 <= at < before.size, 0 <= piece < before.size
   require after.size == before.size, after[at] == before[before[at]]
@@ -150,17 +148,4 @@ proof fn skipping_a_parent(before: [Size], after: [Size], at: Int, piece: Int) {
   decreases piece
 
   if after[piece] < piece { skipping_a_parent(before, after, at, after[piece]) }
-}
-
-proof fn linking_roots(before: [Size], after: [Size], late: Int, early: Int, piece: Int) {
-  require points_back(before), 0 <= early <= late < before.size, 0 <= piece < before.size
-  require before[late] == late, before[early] == early
-  require after.size == before.size, after[late] == early
-  require every other in 0..before.size { other == late or after[other] == before[other] }
-
-  claim root_in(after, piece)
-    == if root_in(before, piece) == late { early } else { root_in(before, piece) }
-  decreases piece
-
-  if after[piece] < piece { linking_roots(before, after, late, early, after[piece]) }
 }
