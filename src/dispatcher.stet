@@ -38,14 +38,12 @@ pub fn Dispatcher.is_finished(self) -> Bool { @waiting.is_empty() and @running.i
 
 pub fn Dispatcher.on_give_up(edit self, job: Job, excess: Excess, edit outbox: Outbox) {
   if @running.get(job.tile)?.job != job { return }
-  @quarter(
-    job,
-    match excess {
-      :memory => :memory
-      :time => :time
-    },
-    edit outbox,
-  )
+  cause: Cause = match excess {
+    :memory => :memory
+    :time => :time
+  }
+
+  @quarter(job, cause, edit outbox)
 }
 
 pub fn Dispatcher.on_follow_up(edit self, job: Job, edit outbox: Outbox) {
@@ -62,11 +60,12 @@ pub fn Dispatcher.on_follow_up(edit self, job: Job, edit outbox: Outbox) {
 // The tile may be one that was quartered, and then work on its parts is called off.
 pub fn Dispatcher.on_counted(edit self, counted: Tile, edit outbox: Outbox) {
   @waiting.retain(tile => not counted.encloses(tile))
-  for job in @running.filter_map((tile, watch) => if counted.encloses(tile) {
-    watch.job
-  } else {
-    none
-  }) {
+  var settled = List<Job>()
+  for tile, watch in @running {
+    if counted.encloses(tile) { settled.push(watch.job) }
+  }
+
+  for job in settled {
     @release(job)
 
     // Patience falls far more slowly than it rises, so that few jobs run out of it.
