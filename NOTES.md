@@ -18,3 +18,17 @@
 5. The survey finishes, however the network loses, repeats, delays or reorders messages, so long as
    some get through.
 6. The same map, options and seed give the same run.
+
+## Other rules that a user would notice
+- With an odd side, the top or left quarters get the extra row or column. A tile that's one cell wide
+  or high is halved, and a single cell is assigned again as it is.
+- An allowance too small for one cell (33 bytes, 84us) is refused, and so is a loss of 100%, since
+  the survey could never finish.
+- Silence doubles how long the dispatcher waits for later jobs, and each tile that counts shortens
+  that by a sixteenth, to no less than three follow-up intervals.
+- Workers read their tiles straight from the map. Only assignments and answers cross the network.
+- The run goes on until no message is under way, so the summary includes results that were dropped
+  after the last tile was accepted.
+- A tile that's over both allowances is reported under the one that ran out first.
+- Spaces of equal area, and the tiles, are listed in reading order.
+- `--picture` replaces its file, but is refused if that's the FILE being measured.
