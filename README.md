@@ -31,7 +31,7 @@ listed at its first cell in reading order, counting from 0 at the top left.
 
     Summary
     green spaces: 2, with 11 of the map's 20 cells
-    tiles accepted: 4, the last at 0.174746s
+    tiles accepted: 4, the last at 0.189746s
     tiles quartered: 1 for memory, 0 for time, 0 for silence
     results dropped: 0 late, 0 inside a larger tile, 0 repeated
     messages: 18 sent, 2 lost, 0 repeated, 0 stalled
