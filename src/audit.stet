@@ -2,6 +2,7 @@
 import ./land { Grid }
 import ./single_machine { Answer }
 import ./stitching { Stitched }
+import ./tiles { Cell }
 
 pub fn agrees(grid: Grid, stitched: Stitched, answer: Answer) -> Bool {
   has_same_areas(stitched, answer) and has_same_connections(grid, stitched, answer)
@@ -12,10 +13,17 @@ fn has_same_areas(stitched: Stitched, answer: Answer) -> Bool {
     == answer.spaces.map(space => (space.first, space.area))
 }
 
-// Areas alone would miss two shapes of one size that were each joined to the other's space.
+// Areas alone would miss two shapes of one size that were each joined to the other's space. The
+// pieces have to add up to every space, or a list that left out the wrong ones would pass.
 fn has_same_connections(grid: Grid, stitched: Stitched, answer: Answer) -> Bool {
-  stitched.memberships.all(member => {
-    answer.label_at(grid, member.piece) is some(label)
-      and answer.spaces[label].first == member.space
-  })
+  var unexplained = answer.spaces.map(space => space.area), seen = Set<Cell>()
+  for member in stitched.memberships {
+    first = member.piece.first
+    label = answer.label_at(grid, first) else return false
+    if answer.spaces[label].first != member.space or seen.has(first) { return false }
+    seen.add(first)
+    unexplained[label] -= member.piece.area
+  }
+
+  unexplained.all(area => area == 0)
 }

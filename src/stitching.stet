@@ -10,8 +10,8 @@ pub type Stitcher { joiner: Joiner, loose: Map<Border, Size> }
 // `spaces` is in the order of their first cells. There's a membership for each tile's each shape.
 pub data Stitched { spaces: List<Shape>, memberships: List<Membership> }
 
-// Says which green space a tile's shape is part of. Both are named by their first cells.
-pub data Membership { piece: Cell, space: Cell }
+// Says which green space a tile's shape is part of. The space is named by its first cell.
+pub data Membership { piece: Shape, space: Cell }
 
 pub fn Stitcher.new() -> Stitcher { Stitcher { joiner: Joiner.new(), loose: Map() } }
 
@@ -30,7 +30,7 @@ pub fn Stitcher.add(edit self, summary: Summary) {
 pub fn Stitcher.finish(self) -> Stitched {
   joined = @joiner.finish()
   memberships = List.filled_by(@joiner.pieces.size, piece => Membership {
-    piece: @joiner.pieces[piece].first,
+    piece: @joiner.pieces[piece],
     space: joined.shapes[joined.labels[piece]].first,
   })
 
