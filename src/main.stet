@@ -5,12 +5,24 @@ import ./allowance { Allowance, Memory, Time }
 import ./audit
 import ./city { City }
 import ./cluster { WorkerCount }
-import ./land { Side }
+import ./land { Grid, Side }
 import ./network { Delay, Faults, Loss, Percent }
 import ./picture
 import ./report { Tally }
-import ./simulation { Setup }
-import ./single_machine
+import ./simulation { Outcome, Setup }
+import ./single_machine { Answer }
+
+// The report says that it matches a single machine's answer. So it's only written once the audit
+// has passed those same findings, against a flood fill of the map that was read.
+claim before report.text(outcome, _) {
+  any land.parse(_) returned parsed {
+    any audit.agrees(grid, stitched, answer) returned true {
+      grid == parsed
+        and stitched == outcome.findings.stitched
+        and single_machine.measure(grid) returned answer
+    }
+  }
+}
 
 // Measures a map's connected green spaces with simulated workers on a faulty network.
 type Command =
@@ -78,18 +90,21 @@ fn measure(options: Measure) -> u8 {
   })
 
   answer = single_machine.measure(grid)
-  if not audit.agrees(grid, outcome.findings.stitched, answer) {
-    panic("the collector's green spaces differ from a single machine's")
-  }
-
-  Console.print(report.text(outcome, tally))
-  Console.print("areas and connections match a single machine's")
+  Console.print(audited_report(grid, answer, outcome, tally))
   if options.picture is some(out) {
     svg = picture.draw(grid, answer, outcome.findings.tiles)
     io.save(out.path(), svg.text()) catch e { return io.report(3, "map-tiles: {e}") }
   }
 
   0
+}
+
+fn audited_report(grid: Grid, answer: Answer, outcome: Outcome, tally: Tally) -> Text {
+  if not audit.agrees(grid, outcome.findings.stitched, answer) {
+    panic("the collector's green spaces differ from a single machine's")
+  }
+
+  report.text(outcome, tally)
 }
 
 fn print_city(options: CityOptions) -> u8 {

@@ -1,6 +1,9 @@
 // These tests run the real main on a simulated machine.
+import sim
+import tasks
 import server/scenarios { CommandResult, read_file, run_command }
 import ./protocol
+import ./samples { ample, grid_of }
 
 const park = "pp..\npw.#\n..pp\n~.pp\n.ppp\n"
 const perfect = "--loss 0 --repeats 0 --stalls 0 --delay 0s"
@@ -124,4 +127,20 @@ test "saves a picture, but never over the map" with scenarios {
       == refusal("--picture names the map (see --help)")
     expect read_file("park") == park
   })
+}
+
+// Surveys a map, and asks for its report as if another map had been read.
+fn is_reported(surveyed: Str, audited: Str) -> Bool {
+  faults = Faults { loss: 0, repeats: 0, stalls: 0, delay: 0s }
+  setup = Setup { workers: 1, allowance: ample, faults, seed: 1 }
+  outcome = simulation.run(grid_of(surveyed), setup, (_, _) => {})
+  grid = grid_of(audited)
+  answer = single_machine.measure(grid)
+  tasks.isolated(() => audited_report(grid, answer, outcome, Tally {})) succeeds
+}
+
+test "findings that differ from the single machine's get no report" {
+  sim.allow_panics(1)
+  expect is_reported("pp.p", "pp.p")
+  expect not is_reported("pp.p", each("pppp", "p.pp", "pp.."))
 }

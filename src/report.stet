@@ -65,6 +65,7 @@ fn summary(outcome: Outcome, tally: Tally) -> Text {
     tiles quartered: {count(tally.quartered, :memory)} for memory, {count(tally.quartered, :time)} for time, {count(tally.quartered, :silence)} for silence
     results dropped: {count(tally.dropped, :quarter_counts)} late, {count(tally.dropped, :parent_counts)} inside a larger tile, {count(tally.dropped, :repeat)} repeated
     messages: {traffic.sent} sent, {traffic.lost} lost, {traffic.repeated} repeated, {traffic.stalled} stalled
+    areas and connections match a single machine's
     """
 }
 
