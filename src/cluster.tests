@@ -2,25 +2,27 @@
 // time, and ring any alarm early or late.
 import random
 import ./protocol { Decision }
-import ./samples { Speckled, expect_right }
+import ./samples { Speckled, expect_right, fits }
 
 type Move = deliver(u8) | deliver_a_copy(u8) | lose(u8) | ring(u8)
 type FewWorkers = Int where 1 <= it <= 4
 type TightMemory = Int where 33 <= it <= 2000
 
 // The outbox is never emptied, so it holds whatever is still under way.
-type Game { grid: Grid, cluster: Cluster, pending: Outbox }
+type Game { grid: Grid, allowance: Allowance, cluster: Cluster, pending: Outbox }
 
 fn Game.new(grid: Grid, workers: WorkerCount, memory: TightMemory) -> Game {
   var pending = Outbox {}
-  cluster = Cluster.start(grid, workers, Allowance { memory, time: 1ms }, 1s, edit pending)
-  Game { grid, cluster, pending }
+  allowance = Allowance { memory, time: 1ms }
+  cluster = Cluster.start(grid, workers, allowance, 1s, edit pending)
+  Game { grid, allowance, cluster, pending }
 }
 
 fn Game.play(edit self, move: Move) {
   match move {
     :deliver(pick) | :deliver_a_copy(pick) | :lose(pick) => if not @pending.messages.is_empty() {
       message = @pending.messages.remove(Int(pick) % @pending.messages.size)
+      @expect_allowance_kept(message)
       if move is :deliver_a_copy(_) { @pending.send(message) }
       if move is not :lose(_) { @cluster.deliver(message, @grid, edit @pending) }
     }
@@ -28,6 +30,13 @@ fn Game.play(edit self, move: Move) {
       (_, alarm) = @pending.alarms.remove(Int(pick) % @pending.alarms.size)
       @cluster.ring(alarm, edit @pending)
     }
+  }
+}
+
+// A worker labels a tile just when it fits the allowance at that worker's own speed.
+fn Game.expect_allowance_kept(self, message: Message) {
+  if message is :labeled(job, _) | :give_up(job, _) {
+    expect fits(@grid, job.tile, @allowance, job.worker) == (message is :labeled(_, _))
   }
 }
 

@@ -62,6 +62,25 @@ pub fn cells_of(tile: Tile) -> List<Cell> {
   })
 }
 
+fn strips_in(grid: Grid, tile: Tile) -> Int {
+  cells_of(tile).count(cell => {
+    grid.at(cell).is_green
+      and (cell.column == tile.left
+        or not grid.at(Cell { ..cell, column: cell.column - 1 }).is_green)
+  })
+}
+
+// What README.md says that a tile costs, worked out cell by cell. Workers count from 0.
+pub fn bytes_for(grid: Grid, tile: Tile) -> Int { tile.area() + 32 * strips_in(grid, tile) }
+
+pub fn time_for(grid: Grid, tile: Tile, worker: Size) -> Duration {
+  1us * (tile.area() + 20 * strips_in(grid, tile)) * [1, 2, 3, 4][worker % 4]
+}
+
+pub fn fits(grid: Grid, tile: Tile, allowance: Allowance, worker: Size) -> Bool {
+  bytes_for(grid, tile) <= allowance.memory and time_for(grid, tile, worker) <= allowance.time
+}
+
 // Checks a finished survey's tiles cell by cell, and its spaces against the single machine.
 pub fn expect_right(grid: Grid, findings: Findings) {
   expect findings.tiles.flat_map(cells_of).sorted() == cells_of(grid.whole())

@@ -1,5 +1,5 @@
 import ./network { Delay, Percent }
-import ./samples { Speckled, ample, cells_of, expect_right, grid_of }
+import ./samples { Speckled, ample, bytes_for, expect_right, fits, grid_of, time_for }
 import ./tiles { Tile }
 
 const perfect = Faults { loss: 0, repeats: 0, stalls: 0, delay: 0s }
@@ -14,20 +14,32 @@ fn traced(grid: Grid, setup: Setup) -> (Outcome, List<(Instant, Decision)>) {
   (outcome, trace)
 }
 
-// What README.md says that a tile costs, worked out cell by cell.
-fn fits(grid: Grid, tile: Tile, allowance: Allowance) -> Bool {
-  strips = cells_of(tile).count(cell => {
-    grid.at(cell).is_green
-      and (cell.column == tile.left
-        or not grid.at(Cell { ..cell, column: cell.column - 1 }).is_green)
+// The worker that a tile was last given to.
+fn worker_of(tile: Tile, trace: [(Instant, Decision)]) -> Size {
+  workers = trace.filter_map(((_, decision)) => {
+    if decision is :assigned(job) and job.tile == tile { job.worker } else { none }
   })
 
-  tile.area() + 32 * strips <= allowance.memory
-    and 1us * (tile.area() + 20 * strips) <= allowance.time
+  // Only a single cell is given out twice, and any worker can afford that.
+  expect workers.size == 1 or tile.area() == 1
+  workers.last() else panic("the tile was assigned")
+}
+
+// Judges each tile by the speed of the worker that had it.
+fn expect_allowance_kept(grid: Grid, allowance: Allowance, trace: [(Instant, Decision)]) {
+  for (_, decision) in trace {
+    match decision {
+      :accepted(tile) => expect fits(grid, tile, allowance, worker_of(tile, trace))
+      :quartered(tile, :memory) => expect bytes_for(grid, tile) > allowance.memory
+      :quartered(tile, :time) =>
+        expect time_for(grid, tile, worker_of(tile, trace)) > allowance.time
+      :quartered(_, :silence) | :assigned(_) | :dropped(_, _) => {}
+    }
+  }
 }
 
 fn largest_tiles_that_fit(grid: Grid, tile: Tile, allowance: Allowance) -> List<Tile> {
-  if fits(grid, tile, allowance) { return [tile] }
+  if fits(grid, tile, allowance, 0) { return [tile] }
   tile.quarters().flat_map(quarter => largest_tiles_that_fit(grid, quarter, allowance))
 }
 
@@ -60,13 +72,21 @@ test "on any network, the survey ends right, and no tile over the allowance coun
   grid = map.grid()
   allowance = Allowance { memory, time: 1us * micros }
   Weather { loss, repeats, stalls, delay } = weather
-  outcome = run(
-    grid,
-    Setup { workers, allowance, faults: Faults { loss, repeats, stalls, delay }, seed },
-    (_, _) => {},
-  )
+  faults = Faults { loss, repeats, stalls, delay }
+  (outcome, trace) = traced(grid, Setup { workers, allowance, faults, seed })
   expect_right(grid, outcome.findings)
-  expect outcome.findings.tiles.all(tile => fits(grid, tile, allowance))
+  expect_allowance_kept(grid, allowance, trace)
+  expect outcome.findings.tiles.all(tile => fits(grid, tile, allowance, worker_of(tile, trace)))
+}
+
+test "a slow worker gives up on tiles that the fastest could do" {
+  allowance = Allowance { memory: 1 << 20, time: 600us }
+  faults = each(perfect, stormy)
+  (_, trace) = traced(town(), Setup { workers: each(2, 4, 9), allowance, faults, seed: 1 })
+  expect_allowance_kept(town(), allowance, trace)
+  expect trace.any(((_, decision)) => {
+    decision is :quartered(tile, :time) and fits(town(), tile, allowance, 0)
+  })
 }
 
 test "the survey ends right at the extremes of the allowance and the faults" {
