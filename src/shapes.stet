@@ -30,6 +30,15 @@ spec fn root_in(parents: [Size], piece: Int) -> Int {
   }
 }
 
+// The total area of the pieces that have this label. `labels` may stop short of the last piece.
+pub spec fn area_labeled(pieces: [Shape], labels: [Size], label: Int) -> Int {
+  require labels.size <= pieces.size
+
+  last = labels.last() else return 0
+  area_labeled(pieces, labels[..labels.size - 1], label)
+    + if last == label { pieces[labels.size - 1].area } else { 0 }
+}
+
 // The earliest piece of the shape that this piece is in.
 pub spec fn Joiner.root(self, piece: Int) -> Int { root_in(@parents, piece) }
 
@@ -111,6 +120,20 @@ pub fn Joiner.finish(self) -> Joined {
     }
   }
 
+  claim every label in result.labels { label < result.shapes.size }
+
+  // Each shape has the area of its own pieces, and the earliest of their first cells.
+  claim every label, shape in result.shapes {
+    shape.area == area_labeled(@pieces, result.labels, label)
+  }
+
+  claim every number, piece in @pieces { result.shapes[result.labels[number]].first <= piece.first }
+  claim every label, shape in result.shapes {
+    any number, piece in @pieces {
+      result.labels[number] == label and piece.first == shape.first
+    }
+  }
+
   // No area is lost or counted twice.
   claim result.shapes.sum(shape => shape.area) == @pieces.sum(piece => piece.area)
 
@@ -121,6 +144,17 @@ pub fn Joiner.finish(self) -> Joined {
     // A piece's parent comes before it, so the parent's label is already right.
     invariant every a in 0..number {
       every b in 0..number { (labels[a] == labels[b]) == (@root(a) == @root(b)) }
+    }
+
+    invariant every label in 0..@pieces.size {
+      area_labeled(@pieces, labels, label)
+        == if label < shapes.size { shapes[label].area } else { 0 }
+    }
+
+    invariant shapes.size <= number
+    invariant every done in 0..number { shapes[labels[done]].first <= @pieces[done].first }
+    invariant every label, shape in shapes {
+      any done in 0..number { labels[done] == label and @pieces[done].first == shape.first }
     }
 
     parent = @parents[number]
