@@ -23,7 +23,49 @@ pub fn Grid.index(self, cell: Cell) -> Size {
   cell.row * @width + cell.column
 }
 
-pub fn Grid.at(self, cell: Cell) -> Use { @cells[@index(cell)] }
+pub fn Grid.at(self, cell: Cell) -> Use {
+  claim result.is_green == @is_green(cell)
+
+  @cells[@index(cell)]
+}
+
+// Whether the cell is on the map, and is a park or woods.
+pub spec fn Grid.is_green(self, cell: Cell) -> Bool {
+  opaque
+
+  claim if result { cell.row < @height and cell.column < @width }
+
+  cell.row < @height
+    and cell.column < @width
+    and @cells.get(cell.row * @width + cell.column) is some(:park | :woods)
+}
+
+// Lists every cell of the map, for claims to count over.
+pub spec fn Grid.all_cells(self) -> [Cell] {
+  opaque
+
+  claim every cell: Cell {
+    result.count_of(cell) == Int(cell.row < @height and cell.column < @width)
+  }
+
+  cells_before(@width, @height - 1, @width)
+}
+
+spec fn cells_before(width: Side, row: Size, column: Size) -> [Cell] {
+  require column <= width
+  claim every cell: Cell {
+    result.count_of(cell)
+      == Int(cell.column < width and (cell.row < row or (cell.row == row and cell.column < column)))
+  }
+
+  decreases (row, column)
+
+  if column > 0 {
+    return cells_before(width, row, column - 1) + [Cell { row, column: column - 1 }]
+  }
+
+  if row > 0 { cells_before(width, row - 1, width) } else { [] }
+}
 
 // Lines and columns count from 1, as in an editor.
 pub type ParseError =

@@ -1,0 +1,91 @@
+// What follows from the definition of a green space.
+part of spaces
+
+proof fn Region.walk_connects(self, walk: Walk, from: Cell, to: Cell) {
+  require @leads(walk, from, to)
+
+  claim @connects(from, to)
+
+  unfold @connects(from, to)
+}
+
+pub proof fn Region.connects_itself(self, cell: Cell) {
+  require @is_green(cell)
+
+  claim @connects(cell, cell)
+
+  @walk_connects(Walk { cells: [cell] }, cell, cell)
+}
+
+pub proof fn Region.connects_neighbors(self, a: Cell, b: Cell) {
+  require @is_green(a), @is_green(b), are_neighbors(a, b)
+
+  claim @connects(a, b)
+
+  @walk_connects(Walk { cells: [a, b] }, a, b)
+}
+
+pub proof fn Region.connects_back(self, a: Cell, b: Cell) {
+  require @connects(a, b)
+
+  claim @connects(b, a)
+
+  unfold @connects(a, b)
+  prove every walk: Walk {
+    if @leads(walk, a, b) { @connects(b, a) }
+  } by {
+    @walk_connects(Walk { cells: walk.cells.reversed() }, b, a)
+  }
+}
+
+pub proof fn Region.connects_through(self, a: Cell, b: Cell, c: Cell) {
+  require @connects(a, b), @connects(b, c)
+
+  claim @connects(a, c)
+
+  unfold @connects(a, b)
+  unfold @connects(b, c)
+  prove every there: Walk {
+    if @leads(there, a, b) { @connects(a, c) }
+  } by {
+    prove every onward: Walk {
+      if @leads(onward, b, c) { @connects(a, c) }
+    } by {
+      @walk_connects(Walk { cells: there.cells + onward.cells[1..] }, a, c)
+    }
+  }
+}
+
+// Cells that are connected inside a tile are connected inside any tile that encloses it.
+pub proof fn Region.connects_in_part(self, tile: Tile, a: Cell, b: Cell) {
+  inner = Region { grid: @grid, tile }
+
+  require @tile.encloses(tile), inner.connects(a, b)
+
+  claim @connects(a, b)
+  unfold inner.connects(a, b)
+  prove every walk: Walk {
+    if inner.leads(walk, a, b) { @connects(a, b) }
+  } by {
+    @walk_connects(walk, a, b)
+  }
+}
+
+// If green neighbors always have the same color, so do any two cells that are connected.
+pub proof fn Region.color_spreads(self, color: fn(Cell) -> Int, from: Cell, to: Cell) {
+  require @connects(from, to)
+  require every a: Cell {
+    every b: Cell {
+      if @is_green(a) and @is_green(b) and are_neighbors(a, b) { color(a) == color(b) }
+    }
+  }
+
+  claim color(from) == color(to)
+
+  unfold @connects(from, to)
+  prove every walk: Walk {
+    if @leads(walk, from, to) { color(from) == color(to) }
+  } by {
+    prove every step in 0..walk.cells.size { color(walk.cells[step]) == color(from) }
+  }
+}
