@@ -89,3 +89,14 @@ pub proof fn Region.color_spreads(self, color: fn(Cell) -> Int, from: Cell, to: 
     prove every step in 0..walk.cells.size { color(walk.cells[step]) == color(from) }
   }
 }
+
+pub proof fn counts_add(
+  cells: [Cell],
+  some_of: fn(Cell) -> Bool,
+  rest: fn(Cell) -> Bool,
+  both: fn(Cell) -> Bool,
+) {
+  require every cell in cells { Int(both(cell)) == Int(some_of(cell)) + Int(rest(cell)) }
+
+  claim cells.count(both) == cells.count(some_of) + cells.count(rest)
+}
