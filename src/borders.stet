@@ -1,6 +1,6 @@
 // Names each line between two cells. Both cells give it the same name, whatever the sizes of their
 // tiles, so that's all the collector needs to match up shapes.
-import ./tiles { Cell }
+import ./tiles { Cell, Tile }
 
 pub type Side = top | bottom | left | right
 
@@ -15,6 +15,22 @@ pub fn border_of(cell: Cell, side: Side) -> Border {
     :left => Border { row: cell.row, column: cell.column, runs: :down }
     :right => Border { row: cell.row, column: cell.column + 1, runs: :down }
   }
+}
+
+// The tile's cell that lies along this border, or none if the border isn't on the tile's outline.
+pub spec fn cell_inside(tile: Tile, border: Border) -> Cell? {
+  Border { row, column, runs } = border
+  if runs == :across and tile.left <= column < tile.right {
+    if row == tile.top { return Cell { row: tile.top, column } }
+    if row == tile.bottom { return Cell { row: tile.bottom - 1, column } }
+  }
+
+  if runs == :down and tile.top <= row < tile.bottom {
+    if column == tile.left { return Cell { row, column: tile.left } }
+    if column == tile.right { return Cell { row, column: tile.right - 1 } }
+  }
+
+  none
 }
 
 // Two cells only share a border if they're one step apart, so a corner is never enough.

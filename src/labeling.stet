@@ -1,8 +1,12 @@
 // A worker's computation: finds the shapes in one tile, a row at a time.
+part proofs/labeling
+
 import ./allowance { Meter, cell_cost, strip_cost }
-import ./borders { Border, Side, border_of }
+import ./assembly { Assembly, Owners }
+import ./borders { Border, Side, border_of, cell_inside }
 import ./land { Grid }
-import ./shapes { Joiner, Shape }
+import ./shapes { Shape }
+import ./spaces { Region, are_neighbors }
 import ./tiles { Cell, Tile }
 
 // All that the collector learns about a tile. It has a contact wherever green reaches the edge.
@@ -11,39 +15,145 @@ pub data Summary { tile: Tile, shapes: List<Shape>, contacts: List<Contact> }
 // `shape` is a position in the summary's shapes.
 pub data Contact { border: Border, shape: Size }
 
-// The green cells of one row from `left` up to `right`, and their number in the Joiner.
-data Strip { left: Size, right: Size, piece: Size } where left < right
+// The green cells of one row from `left` up to `right`, and their number in the Assembly.
+data Strip { row: Size, left: Size, right: Size, piece: Size } where left < right
+
+// The shapes are the tile's green spaces. Each border of the tile's outline has one contact if the
+// cell inside it is green, which names that cell's shape, and there are no other contacts.
+pub spec fn Summary.is_true_of(self, grid: Grid) -> Bool {
+  opaque
+
+  region = Region { grid, tile: @tile }
+  region.has_spaces(@shapes)
+    and (every border: Border {
+      times_reported(@contacts, border)
+        == Int(cell_inside(@tile, border) is some(cell) and grid.is_green(cell))
+    })
+    and every contact in @contacts {
+      contact.shape < @shapes.size
+        and cell_inside(@tile, contact.border) is some(cell)
+        and region.connects(@shapes[contact.shape].first, cell)
+    }
+}
+
+pub spec fn times_reported(contacts: [Contact], border: Border) -> Int {
+  contacts.count(contact => contact.border == border)
+}
 
 // Fails with an Excess as soon as the meter's allowance runs out.
 pub fn label(grid: Grid, tile: Tile, edit meter: Meter) -> Summary {
-  claim if succeeds { result.tile == tile }
+  claim if succeeds { result.tile == tile and result.is_true_of(grid) }
 
-  var joiner = Joiner.new(), contacts = List<Contact>(), above = List<Strip>()
+  var assembly = Assembly.new(proof_only(Region { grid, tile }))
+  var contacts = List<Contact>(), above = List<Strip>()
   for row in tile.top..tile.bottom {
+    invariant assembly.region == Region { grid, tile }
+    invariant has_reached(assembly, row, tile.left) and is_joined_above(assembly, row)
+    invariant is_row(assembly.owners, row - 1, above)
+    invariant are_contacts(assembly.owners, tile, contacts)
+
     meter.charge(cell_cost, tile.width())
     var strips = List<Strip>(), column = tile.left
     while column < tile.right {
+      invariant assembly.region == Region { grid, tile } and tile.left <= column <= tile.right + 1
+      invariant column == tile.left
+        or column > tile.right
+        or not grid.is_green(Cell { row, column: column - 1 })
+      invariant has_reached(assembly, row, column) and is_joined_above(assembly, row)
+      invariant is_row(assembly.owners, row - 1, above) and is_row(assembly.owners, row, strips)
+      invariant are_contacts(assembly.owners, tile, contacts)
+
       left = column
-      while column < tile.right and grid.at(Cell { row, column }).is_green { column += 1 }
+      column = end_of_green(grid, row, left, tile.right)
       if column > left {
         meter.charge(strip_cost, 1)
-        piece = joiner.add(Shape { first: Cell { row, column: left }, area: column - left })
-        strip = Strip { left, right: column, piece }
-        add_contacts(edit contacts, tile, row, strip)
+        spec before = assembly
+        spec earlier = contacts
+        strip = add_strip(edit assembly, row, left, column)
+        add_contacts(edit contacts, tile, strip)
+        proof strip_keeps_rows(before, assembly, above, strips, strip)
+        proof strip_keeps_joins(before, assembly, strip)
+        proof strip_keeps_contacts(before.owners, assembly.owners, tile, earlier, contacts, strip)
         strips.push(strip)
       }
 
       column += 1
     }
 
-    join_rows(edit joiner, above, strips)
+    spec unjoined = assembly
+    join_rows(edit assembly, above, strips)
+    proof rows_are_joined(unjoined, assembly, row, above, strips)
     above = strips
   }
 
   // Until now, a contact has named its strip's piece.
-  joined = joiner.finish()
+  proof unfold is_joined_above(assembly, tile.bottom)
+  joined = assembly.finish()
+  spec by_piece = contacts
+  proof unfold are_contacts(assembly.owners, tile, contacts)
   for edit contact in contacts { contact.shape = joined.labels[contact.shape] }
+  prove contacts.size == by_piece.size and every at, contact in contacts {
+    contact.border == by_piece[at].border and contact.shape == joined.labels[by_piece[at].shape]
+  }
+
+  prove every border: Border {
+    times_reported(contacts, border) == times_reported(by_piece, border)
+  }
+
+  proof unfold Summary { tile, shapes: joined.shapes, contacts }.is_true_of(grid)
   Summary { tile, shapes: joined.shapes, contacts }
+}
+
+// The first column from `left` on that isn't green, or else `limit`.
+fn end_of_green(grid: Grid, row: Size, left: Size, limit: Size) -> Size {
+  proved require left <= limit
+
+  claim left <= result <= limit
+  claim every cell: Cell {
+    if cell.row == row and left <= cell.column < result { grid.is_green(cell) }
+  }
+
+  claim result == limit or not grid.is_green(Cell { row, column: result })
+
+  var column = left
+  while column < limit and grid.at(Cell { row, column }).is_green {
+    invariant every cell: Cell {
+      if cell.row == row and left <= cell.column < column { grid.is_green(cell) }
+    }
+
+    column += 1
+  }
+
+  column
+}
+
+fn add_strip(edit assembly: Assembly, row: Size, left: Size, right: Size) -> Strip {
+  proved require left < right and assembly.region.tile.top <= row < assembly.region.tile.bottom
+  proved require assembly.region.tile.left <= left and right <= assembly.region.tile.right
+  proved require every cell: Cell {
+    if cell.row == row and left <= cell.column < right {
+      assembly.region.is_green(cell) and not assembly.owners.has(cell)
+    }
+  }
+
+  claim assembly.region == old assembly.region
+  claim result.row == row and result.left == left and result.right == right
+  claim adds((old assembly).owners, assembly.owners, result)
+  claim every a: Cell {
+    every b: Cell {
+      if (old assembly).has_joined(a, b) { assembly.has_joined(a, b) }
+    }
+  }
+
+  spec home = Region {
+    grid: assembly.region.grid,
+    tile: Tile { top: row, left, bottom: row + 1, right },
+  }
+
+  proof home.strip_is_one_space()
+  proof assembly.owners_are_pieces()
+  shape = Shape { first: Cell { row, column: left }, area: right - left }
+  Strip { row, left, right, piece: assembly.add(shape, proof_only(home)) }
 }
 
 // Whether strips in neighboring rows are connected.
@@ -53,28 +163,106 @@ fn share_a_column(a: Strip, b: Strip) -> Bool {
   max(a.left, b.left) < min(a.right, b.right)
 }
 
-// Both rows' strips are in order from left to right.
-fn join_rows(edit joiner: Joiner, above: [Strip], below: [Strip]) {
+fn join_rows(edit assembly: Assembly, above: [Strip], below: [Strip]) {
+  proved require any row: Size {
+    is_row(assembly.owners, row - 1, above) and is_row(assembly.owners, row, below)
+  }
+
+  claim assembly.region == old assembly.region and identical(assembly.owners, old assembly.owners)
+  claim every a: Cell {
+    every b: Cell {
+      if (old assembly).has_joined(a, b) { assembly.has_joined(a, b) }
+    }
+  }
+
+  claim every upper in above {
+    every lower in below {
+      if share_a_column(upper, lower) {
+        assembly.joiner.root(upper.piece) == assembly.joiner.root(lower.piece)
+      }
+    }
+  }
+
   var above_at = 0, below_at = 0
+  proof rows_touch(assembly, above, below)
   while above.get(above_at) is some(upper) and below.get(below_at) is some(lower) {
-    if share_a_column(upper, lower) { joiner.join(upper.piece, lower.piece) }
+    invariant assembly.region == old assembly.region
+      and identical(assembly.owners, old assembly.owners)
+    invariant assembly.joiner.pieces.size == old assembly.joiner.pieces.size
+    invariant every x in 0..assembly.joiner.pieces.size {
+      every y in 0..assembly.joiner.pieces.size {
+        if (old assembly).joiner.root(x) == (old assembly).joiner.root(y) {
+          assembly.joiner.root(x) == assembly.joiner.root(y)
+        }
+      }
+    }
+
+    invariant every i, a in above {
+      every j, b in below {
+        if (i < above_at or j < below_at) and max(a.left, b.left) < min(a.right, b.right) {
+          assembly.joiner.root(a.piece) == assembly.joiner.root(b.piece)
+        }
+      }
+    }
+
+    if share_a_column(upper, lower) { assembly.join(upper.piece, lower.piece) }
     if upper.right < lower.right { above_at += 1 } else { below_at += 1 }
   }
+
+  proof assembly.owners_are_pieces()
 }
 
-fn add_contacts(edit contacts: List<Contact>, tile: Tile, row: Size, strip: Strip) {
-  if row == tile.top {
-    for column in strip.left..strip.right { contacts.push(strip.contact(row, column, :top)) }
+fn add_contacts(edit contacts: List<Contact>, tile: Tile, strip: Strip) {
+  proved require tile.top <= strip.row < tile.bottom
+    and tile.left <= strip.left
+    and strip.right <= tile.right
+
+  claim adds_contacts(old contacts, contacts, tile, strip)
+
+  if strip.row == tile.top {
+    add_along(edit contacts, strip, strip.left, strip.right, :top)
   }
 
-  if row == tile.bottom - 1 {
-    for column in strip.left..strip.right { contacts.push(strip.contact(row, column, :bottom)) }
+  if strip.row == tile.bottom - 1 {
+    add_along(edit contacts, strip, strip.left, strip.right, :bottom)
   }
 
-  if strip.left == tile.left { contacts.push(strip.contact(row, strip.left, :left)) }
-  if strip.right == tile.right { contacts.push(strip.contact(row, strip.right - 1, :right)) }
+  if strip.left == tile.left {
+    add_along(edit contacts, strip, strip.left, strip.left + 1, :left)
+  }
+
+  if strip.right == tile.right {
+    add_along(edit contacts, strip, strip.right - 1, strip.right, :right)
+  }
 }
 
-fn Strip.contact(self, row: Size, column: Size, side: Side) -> Contact {
-  Contact { border: border_of(Cell { row, column }, side), shape: @piece }
+// Adds a contact on one side of the strip's cells from column `from` up to `to`.
+fn add_along(edit contacts: List<Contact>, strip: Strip, from: Size, to: Size, side: Side) {
+  claim every border: Border {
+    times_reported(contacts, border)
+      == times_reported(old contacts, border) + Int(is_along(border, strip.row, from, to, side))
+  }
+
+  claim every contact in contacts {
+    (old contacts).has(contact)
+      or (contact.shape == strip.piece and is_along(contact.border, strip.row, from, to, side))
+  }
+
+  for column in from..to {
+    invariant every border: Border {
+      times_reported(contacts, border)
+        == times_reported(old contacts, border)
+          + Int(is_along(border, strip.row, from, column, side))
+    }
+
+    invariant every contact in contacts {
+      (old contacts).has(contact)
+        or (contact.shape == strip.piece and is_along(contact.border, strip.row, from, to, side))
+    }
+
+    contacts.push(Contact {
+      border: border_of(Cell { row: strip.row, column }, side),
+      shape: strip.piece,
+    })
+  }
 }

@@ -100,3 +100,73 @@ pub proof fn counts_add(
 
   claim cells.count(both) == cells.count(some_of) + cells.count(rest)
 }
+
+// A run of green in one row is a single space.
+pub proof fn Region.strip_is_one_space(self) {
+  first = @tile.first_cell()
+
+  require @tile.height() == 1
+  require every cell: Cell {
+    if @tile.holds(cell) { @grid.is_green(cell) }
+  }
+
+  claim @has_space(Shape { first, area: @tile.width() })
+  claim every cell: Cell { @connects(first, cell) == @tile.holds(cell) }
+  prove every cell: Cell {
+    if @tile.holds(cell) { @connects(first, cell) }
+  } by {
+    @strip_reaches(cell)
+  }
+
+  @strip_counts(@tile.right)
+  count_same(
+    @grid.all_cells(),
+    cell => @tile.holds(cell) and cell.column < @tile.right,
+    cell => @connects(first, cell),
+  )
+}
+
+proof fn Region.strip_reaches(self, to: Cell) {
+  require @tile.height() == 1, @tile.holds(to)
+  require every cell: Cell {
+    if @tile.holds(cell) { @grid.is_green(cell) }
+  }
+
+  claim @connects(@tile.first_cell(), to)
+  decreases to.column
+
+  if to.column == @tile.left {
+    @connects_itself(to)
+  } else {
+    previous = Cell { row: to.row, column: to.column - 1 }
+    @strip_reaches(previous)
+    @connects_neighbors(previous, to)
+    @connects_through(@tile.first_cell(), previous, to)
+  }
+}
+
+proof fn Region.strip_counts(self, end: Size) {
+  cells = @grid.all_cells()
+
+  require @tile.height() == 1, @tile.left <= end <= @tile.right
+  require every cell: Cell {
+    if @tile.holds(cell) { @grid.is_green(cell) }
+  }
+
+  claim cells.count(cell => @tile.holds(cell) and cell.column < end) == end - @tile.left
+
+  decreases end
+
+  if end > @tile.left {
+    last = Cell { row: @tile.top, column: end - 1 }
+    @strip_counts(end - 1)
+    prove @grid.is_green(last)
+    prove cells.count(cell => cell == last) == cells.count_of(last)
+    counts_add(
+      cells,
+      cell => @tile.holds(cell) and cell.column < end - 1,
+      cell => cell == last,
+      cell => @tile.holds(cell) and cell.column < end,
+    )
+  }
+}
