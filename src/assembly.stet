@@ -49,6 +49,15 @@ pub spec fn Assembly.has_joined(self, a: Cell, b: Cell) -> Bool {
     and @joiner.root(piece_a) == @joiner.root(piece_b)
 }
 
+// Whether a cell of one piece is a neighbor of a cell of the other.
+pub spec fn Assembly.are_side_by_side(self, a: Size, b: Size) -> Bool {
+  any cell_a: Cell {
+    any cell_b: Cell {
+      @owners.get(cell_a) == a and @owners.get(cell_b) == b and are_neighbors(cell_a, cell_b)
+    }
+  }
+}
+
 pub fn Assembly.new(region: ProofOnly<Region>) -> Assembly {
   claim result.region == region and result.joiner.pieces.is_empty()
   claim every cell: Cell { not result.owners.has(cell) }
@@ -89,11 +98,7 @@ pub fn Assembly.add(edit self, piece: Shape, home: ProofOnly<Region>) -> Size {
 
 // Nothing else makes a join, so a corner is never enough for one.
 pub fn Assembly.join(edit self, a: Size, b: Size) {
-  proved require any cell_a: Cell {
-    any cell_b: Cell {
-      @owners.get(cell_a) == a and @owners.get(cell_b) == b and are_neighbors(cell_a, cell_b)
-    }
-  }
+  proved require @are_side_by_side(a, b)
 
   claim @region == old @region and identical(@owners, old @owners)
   claim @joiner.pieces == old @joiner.pieces

@@ -17,6 +17,23 @@ pub fn border_of(cell: Cell, side: Side) -> Border {
   }
 }
 
+// The border that two neighbors share.
+pub spec fn border_between(a: Cell, b: Cell) -> Border {
+  Border {
+    row: max(a.row, b.row),
+    column: max(a.column, b.column),
+    runs: if a.row == b.row { :down } else { :across },
+  }
+}
+
+// Whether the border is one of the cell's four sides.
+pub spec fn lies_along(cell: Cell, border: Border) -> Bool {
+  match border.runs {
+    :across => border.column == cell.column and cell.row <= border.row <= cell.row + 1
+    :down => border.row == cell.row and cell.column <= border.column <= cell.column + 1
+  }
+}
+
 // The tile's cell that lies along this border, or none if the border isn't on the tile's outline.
 pub spec fn cell_inside(tile: Tile, border: Border) -> Cell? {
   Border { row, column, runs } = border

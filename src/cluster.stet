@@ -24,7 +24,7 @@ pub fn Cluster.start(
 ) -> Cluster {
   Cluster {
     dispatcher: Dispatcher.start(grid.whole(), workers, interval, edit outbox),
-    collector: Collector.new(grid.whole()),
+    collector: Collector.new(grid),
     workers: List.filled_by(workers, number => Worker.new(allowance, 1 + number % max_slowness)),
   }
 }

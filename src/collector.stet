@@ -1,23 +1,36 @@
 // The rules that the collector follows. It never sees the map, only the workers' summaries.
 import ./labeling { Summary }
+import ./land { Grid }
 import ./patchwork { Patchwork }
 import ./protocol { Outbox, Overlap }
 import ./stitching { Stitched, Stitcher }
 import ./tiles { Cell, Tile, times_covered }
 
 pub type Collector { patchwork: Patchwork, stitcher: Stitcher }
+  claim @patchwork.whole == @stitcher.grid().whole()
+
+  // The stitcher has the green cells of the accepted tiles, and no others.
+  claim every cell: Cell {
+    @stitcher.has(cell)
+      == (@stitcher.grid().is_green(cell) and times_covered(@patchwork.accepted.keys(), cell) >= 1)
+  }
 
 // `tiles` is in the order of their first cells.
 pub data Findings { tiles: List<Tile>, stitched: Stitched }
 
-pub fn Collector.new(whole: Tile) -> Collector {
-  claim result.patchwork.whole == whole
+pub spec fn Collector.grid(self) -> Grid { @stitcher.grid() }
 
-  Collector { patchwork: Patchwork.new(whole), stitcher: Stitcher.new() }
+// It keeps only the map's size. The rest of the grid is for proofs.
+pub fn Collector.new(grid: Grid) -> Collector {
+  claim result.grid() == grid
+
+  Collector { patchwork: Patchwork.new(grid.whole()), stitcher: Stitcher.new(proof_only(grid)) }
 }
 
 pub fn Collector.on_labeled(edit self, summary: Summary, edit outbox: Outbox) {
-  claim @patchwork.whole == old @patchwork.whole
+  proved require summary.is_true_of(@grid())
+
+  claim @grid() == (old self).grid()
 
   // A result's shapes are stitched in once if its tile is accepted, and otherwise not at all.
   claim before Stitcher.add(_, added) { Patchwork.accept(_, added.tile) returned true }
@@ -45,6 +58,8 @@ pub fn Collector.findings(self) -> Findings? {
       times_covered(findings.tiles, cell) == if @patchwork.whole.holds(cell) { 1 } else { 0 }
     }
   }
+
+  claim if result is some(findings) { findings.stitched.is_true_of(@grid()) }
 
   if not @patchwork.is_complete() { return none }
   Findings {

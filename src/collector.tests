@@ -17,7 +17,7 @@ fn Collector.expect_the_ring_in(self, tiles: [Tile]) {
 
 test "a late parent is dropped once a quarter counts, before the map is covered and after" {
   whole = ring().whole()
-  var collector = Collector.new(whole)
+  var collector = Collector.new(ring())
   for quarter in whole.quarters().reversed() {
     expect collector.findings() is none
     expect collector.given(quarter)
@@ -30,7 +30,7 @@ test "a late parent is dropped once a quarter counts, before the map is covered 
 
 test "a quarter of a tile that counts is dropped, and the dispatcher is told of that tile" {
   whole = ring().whole()
-  var collector = Collector.new(whole)
+  var collector = Collector.new(ring())
   _ = collector.given(whole)
   quarter = descend(whole, [1, 2])
   expect collector.given(quarter)
@@ -40,7 +40,7 @@ test "a quarter of a tile that counts is dropped, and the dispatcher is told of 
 
 test "a repeat is dropped but answered, since the first answer may have been lost" {
   whole = ring().whole()
-  var collector = Collector.new(whole)
+  var collector = Collector.new(ring())
   _ = collector.given(whole)
   expect collector.given(whole)
     == Outbox { messages: [:counted(whole)], decisions: [:dropped(whole, :repeat)] }

@@ -35,6 +35,7 @@ pub fn Patchwork.accept(edit self, tile: Tile) -> Bool {
   claim @whole == old @whole
   claim @accepted.keys()
     == if result { old @accepted.keys() + [tile] } else { old @accepted.keys() }
+  claim if result { @whole.encloses(tile) }
 
   lineage = @lineage(tile)
   if lineage.last() != tile { return false }

@@ -6,7 +6,7 @@ import ./single_machine
 import ./tiles { Tile }
 
 fn stitch(grid: Grid, tiles: [Tile]) -> Stitched {
-  var stitcher = Stitcher.new()
+  var stitcher = Stitcher.new(proof_only(grid))
   for tile in tiles { stitcher.add(summary_of(grid, tile)) }
   stitcher.finish()
 }

@@ -83,13 +83,7 @@ proof fn neighbors_connect_roots(assembly: Assembly, a: Size, b: Size) {
   region = assembly.region
   pieces = assembly.joiner.pieces
 
-  require any cell_a: Cell {
-    any cell_b: Cell {
-      assembly.owners.get(cell_a) == a
-        and assembly.owners.get(cell_b) == b
-        and are_neighbors(cell_a, cell_b)
-    }
-  }
+  require assembly.are_side_by_side(a, b)
 
   claim a < pieces.size and b < pieces.size
   claim region.connects(

@@ -170,3 +170,22 @@ proof fn Region.strip_counts(self, end: Size) {
     )
   }
 }
+
+// Each green cell is in one of the spaces, and no cell is in two.
+pub proof fn Region.spaces_are_apart(self, shapes: [Shape]) {
+  require @has_spaces(shapes)
+
+  claim every cell: Cell {
+    if @is_green(cell) {
+      any shape in shapes { @connects(shape.first, cell) }
+    }
+  }
+
+  claim every later in 0..shapes.size {
+    every at in 0..later {
+      every cell: Cell {
+        not (@connects(shapes[at].first, cell) and @connects(shapes[later].first, cell))
+      }
+    }
+  }
+}
