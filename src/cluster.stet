@@ -14,6 +14,11 @@ pub type Cluster {
   workers: List<Worker>,
 }
 
+// The collector's spaces and the workers' replies are about this map, and are right.
+pub spec fn Cluster.is_true_of(self, grid: Grid) -> Bool {
+  @collector.grid() == grid and every worker in @workers { worker.is_true_of(grid) }
+}
+
 // `interval` is the time between the dispatcher's follow-ups. The workers differ in speed.
 pub fn Cluster.start(
   grid: Grid,
@@ -22,6 +27,9 @@ pub fn Cluster.start(
   interval: Duration,
   edit outbox: Outbox,
 ) -> Cluster {
+  claim result.is_true_of(grid)
+  claim if (old outbox).is_true_of(grid) { outbox.is_true_of(grid) }
+
   Cluster {
     dispatcher: Dispatcher.start(grid.whole(), workers, interval, edit outbox),
     collector: Collector.new(grid),
@@ -30,6 +38,10 @@ pub fn Cluster.start(
 }
 
 pub fn Cluster.deliver(edit self, message: Message, grid: Grid, edit outbox: Outbox) {
+  proved require @is_true_of(grid) and message.is_true_of(grid) and outbox.is_true_of(grid)
+
+  claim @is_true_of(grid) and outbox.is_true_of(grid)
+
   match message {
     :assign(job) => @workers[job.worker].on_assign(job, grid, edit outbox)
     :give_up(job, excess) => @dispatcher.on_give_up(job, excess, edit outbox)
@@ -39,6 +51,11 @@ pub fn Cluster.deliver(edit self, message: Message, grid: Grid, edit outbox: Out
 }
 
 pub fn Cluster.ring(edit self, alarm: Alarm, edit outbox: Outbox) {
+  spec grid = (old self).collector.grid()
+  proved require @is_true_of(grid) and outbox.is_true_of(grid)
+
+  claim @is_true_of(grid) and outbox.is_true_of(grid)
+
   match alarm {
     :work_done(job) => @workers[job.worker].on_work_done(job, edit outbox)
     :follow_up(job) => @dispatcher.on_follow_up(job, edit outbox)

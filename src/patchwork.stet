@@ -45,6 +45,7 @@ pub fn Patchwork.accept(edit self, tile: Tile) -> Bool {
 
   if not @gaps.has(tile) { return false }
   prove times_covered(@gaps.keys(), tile.first_cell()) >= 1
+  prove times_covered(@gaps.keys(), Cell { row: tile.bottom - 1, column: tile.right - 1 }) >= 1
   prove not @accepted.has(tile)
   @gaps.swap_remove(tile)
   @accepted.add(tile)

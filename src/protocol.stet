@@ -2,6 +2,7 @@
 // message or an alarm, and puts what it wants done in an Outbox.
 import ./allowance { Excess }
 import ./labeling { Summary }
+import ./land { Grid }
 import ./tiles { Tile }
 
 pub type Node = dispatcher | collector | worker(Size)
@@ -27,6 +28,10 @@ pub fn Message.route(self) -> (Node, Node) {
   }
 }
 
+pub spec fn Message.is_true_of(self, grid: Grid) -> Bool {
+  if self is :labeled(_, summary) { summary.is_true_of(grid) } else { true }
+}
+
 // A node's reminder to itself, which doesn't cross the network.
 pub type Alarm = work_done(Job) | follow_up(Job)
 
@@ -49,6 +54,10 @@ pub data Outbox {
   messages: List<Message> = [],
   alarms: List<(Duration, Alarm)> = [],
   decisions: List<Decision> = [],
+}
+
+pub spec fn Outbox.is_true_of(self, grid: Grid) -> Bool {
+  every message in @messages { message.is_true_of(grid) }
 }
 
 pub fn Outbox.send(edit self, take message: Message) { @messages.push(message) }

@@ -28,21 +28,22 @@ pub fn run(grid: Grid, setup: Setup, on_decision: fn(Instant, Decision)) -> Outc
       == if cell.row < grid.height and cell.column < grid.width { 1 } else { 0 }
   }
 
+  // The green spaces are the map's own, each with its area and its first cell.
+  claim result.findings.stitched.is_true_of(grid)
+
   var outbox = Outbox {}, agenda = Agenda {}, now = instant.start, covered_at = instant.start
   var net = Network.new(setup.faults, setup.seed)
   var nodes =
     Cluster.start(grid, setup.workers, setup.allowance, follow_up_interval(setup), edit outbox)
   loop {
+    invariant nodes.is_true_of(grid) and outbox.is_true_of(grid) and agenda.is_true_of(grid)
+
     for decision in outbox.decisions {
       if decision is :accepted(_) { covered_at = now }
       on_decision(now, decision)
     }
 
-    for (wait, alarm) in outbox.alarms { agenda.add(now.after(wait), :alarm(alarm)) }
-    for message in outbox.messages {
-      for arrives in net.carry(message.route(), now) { agenda.add(arrives, :arrival(message)) }
-    }
-
+    agenda.post(outbox, now, edit net)
     event = agenda.events.pop(is_earlier) else break
     now = event.at
     outbox = Outbox {}
@@ -61,6 +62,27 @@ pub fn run(grid: Grid, setup: Setup, on_decision: fn(Instant, Decision)) -> Outc
 // a quick network from flooding a stalled route with follow-ups.
 fn follow_up_interval(setup: Setup) -> Duration {
   setup.allowance.time + setup.faults.delay * 3 + 50ms
+}
+
+spec fn Agenda.is_true_of(self, grid: Grid) -> Bool {
+  every event in @events.items() {
+    if event.happening is :arrival(message) { message.is_true_of(grid) }
+  }
+}
+
+// Sets a node's alarms, and hands its messages to the network.
+fn Agenda.post(edit self, outbox: Outbox, now: Instant, edit net: Network) {
+  // The network never alters a message, or makes one up.
+  claim every event in @events.items() {
+    if event.happening is :arrival(message) {
+      (old @events).items().has(event) or outbox.messages.has(message)
+    }
+  }
+
+  for (wait, alarm) in outbox.alarms { @add(now.after(wait), :alarm(alarm)) }
+  for message in outbox.messages {
+    for arrives in net.carry(message.route(), now) { @add(arrives, :arrival(message)) }
+  }
 }
 
 fn Agenda.add(edit self, at: Instant, take happening: Happening) {
