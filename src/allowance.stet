@@ -17,14 +17,41 @@ pub data Allowance { memory: Memory, time: Time }
 
 pub type Excess = memory | time
 
+// An amount of labeling. Its prices are README.md's, written out again so that claims check the
+// constants above.
+pub spec data Work { cells: Int, strips: Int }
+
+pub spec fn Work.bytes(self) -> Int { @cells + 32 * @strips }
+pub spec fn Work.micros(self, slowness: Slowness) -> Int { (@cells + 20 * @strips) * slowness }
+
+pub spec fn Work.exceeds(self, excess: Excess, allowance: Allowance, slowness: Slowness) -> Bool {
+  match excess {
+    :memory => @bytes() > allowance.memory
+    :time => @micros(slowness) > allowance.time.micros()
+  }
+}
+
+pub spec fn Work.fits(self, allowance: Allowance, slowness: Slowness) -> Bool {
+  not @exceeds(:memory, allowance, slowness) and not @exceeds(:time, allowance, slowness)
+}
+
 // Counts what has been spent on one tile.
 pub type Meter {
   pub readonly allowance: Allowance,
-  slowness: Slowness,
+  pub readonly slowness: Slowness,
   pub readonly bytes: Size = 0,
   pub readonly time: Duration = 0s,
 }
   claim @bytes <= @allowance.memory and @time <= @allowance.time
+
+pub spec fn Meter.has_paid_for(self, work: Work) -> Bool {
+  opaque
+
+  work.cells >= 0
+    and work.strips >= 0
+    and @bytes == work.bytes()
+    and @time.micros() == work.micros(@slowness)
+}
 
 pub fn Meter.new(allowance: Allowance, slowness: Slowness) -> Meter {
   Meter { allowance, slowness }
@@ -33,6 +60,23 @@ pub fn Meter.new(allowance: Allowance, slowness: Slowness) -> Meter {
 // Pays for `count` things, or fails with an Excess. A worker only finds that it's out of time by
 // using all of it.
 pub fn Meter.charge(edit self, cost: Cost, count: Size) {
+  proved require cost == cell_cost or cost == strip_cost
+
+  claim @allowance == old @allowance and @slowness == old @slowness
+  claim every paid: Work {
+    total = if cost == cell_cost {
+      Work { ..paid, cells: paid.cells + count }
+    } else {
+      Work { ..paid, strips: paid.strips + count }
+    }
+
+    if (old self).has_paid_for(paid) {
+      if fails excess { total.exceeds(excess, @allowance, @slowness) } else { @has_paid_for(total) }
+    }
+  } by {
+    cases @slowness
+  }
+
   bytes = @bytes + cost.bytes * count
   if bytes > @allowance.memory { fail Excess.memory }
   @bytes = bytes

@@ -1,7 +1,7 @@
 // A worker's computation: finds the shapes in one tile, a row at a time.
 part proofs/labeling
 
-import ./allowance { Meter, cell_cost, strip_cost }
+import ./allowance { Meter, Work, cell_cost, strip_cost }
 import ./assembly { Assembly, Owners }
 import ./borders { Border, Side, border_of, cell_inside }
 import ./land { Grid }
@@ -40,9 +40,46 @@ pub spec fn times_reported(contacts: [Contact], border: Border) -> Int {
   contacts.count(contact => contact.border == border)
 }
 
+pub spec fn work_in(grid: Grid, tile: Tile) -> Work {
+  opaque
+
+  claim result.cells == tile.width() * tile.height() and 0 <= result.strips <= result.cells
+
+  Work { cells: tile.width() * tile.height(), strips: strips_above(grid, tile, tile.bottom) }
+}
+
+spec fn strips_above(grid: Grid, tile: Tile, row: Size) -> Int {
+  claim 0 <= result <= tile.width() * max(row - tile.top, 0)
+
+  if row <= tile.top { return 0 }
+  strips_above(grid, tile, row - 1) + strips_between(grid, row - 1, tile.left, tile.right)
+}
+
+// Counts the green cells that are at `left`, or that follow one which isn't green.
+spec fn strips_between(grid: Grid, row: Size, left: Size, right: Size) -> Int {
+  claim 0 <= result <= max(right - left, 0)
+
+  if right <= left { return 0 }
+  column = right - 1
+  starts_strip = grid.is_green(Cell { row, column })
+    and (column == left or not grid.is_green(Cell { row, column: column - 1 }))
+  strips_between(grid, row, left, column) + Int(starts_strip)
+}
+
 // Fails with an Excess as soon as the meter's allowance runs out.
 pub fn label(grid: Grid, tile: Tile, edit meter: Meter) -> Summary {
+  proved require meter.has_paid_for(Work { cells: 0, strips: 0 })
+
   claim if succeeds { result.tile == tile and result.is_true_of(grid) }
+
+  // It gives up just when the tile is over the allowance, and names a part that it's over.
+  claim if succeeds {
+    work_in(grid, tile).fits(old meter.allowance, old meter.slowness)
+  }
+
+  claim if fails excess {
+    work_in(grid, tile).exceeds(excess, old meter.allowance, old meter.slowness)
+  }
 
   var assembly = Assembly.new(proof_only(Region { grid, tile }))
   var contacts = List<Contact>(), above = List<Strip>()
@@ -51,7 +88,18 @@ pub fn label(grid: Grid, tile: Tile, edit meter: Meter) -> Summary {
     invariant has_reached(assembly, row, tile.left) and is_joined_above(assembly, row)
     invariant is_row(assembly.owners, row - 1, above)
     invariant are_contacts(assembly.owners, tile, contacts)
+    invariant meter.allowance == old meter.allowance and meter.slowness == old meter.slowness
+    invariant meter.has_paid_for(Work {
+      cells: tile.width() * (row - tile.top),
+      strips: strips_above(grid, tile, row),
+    })
 
+    spec row_paid = Work {
+      cells: tile.width() * (row + 1 - tile.top),
+      strips: strips_above(grid, tile, row),
+    }
+
+    proof work_so_far_is_less(grid, tile, row, tile.left)
     meter.charge(cell_cost, tile.width())
     var strips = List<Strip>(), column = tile.left
     while column < tile.right {
@@ -62,9 +110,16 @@ pub fn label(grid: Grid, tile: Tile, edit meter: Meter) -> Summary {
       invariant has_reached(assembly, row, column) and is_joined_above(assembly, row)
       invariant is_row(assembly.owners, row - 1, above) and is_row(assembly.owners, row, strips)
       invariant are_contacts(assembly.owners, tile, contacts)
+      invariant meter.allowance == old meter.allowance and meter.slowness == old meter.slowness
+      invariant meter.has_paid_for(Work {
+        ..row_paid,
+        strips: row_paid.strips + strips_between(grid, row, tile.left, min(column, tile.right)),
+      })
 
       left = column
       column = end_of_green(grid, row, left, tile.right)
+      proof run_is_one_strip(grid, row, tile.left, left, column)
+      proof work_so_far_is_less(grid, tile, row, column)
       if column > left {
         meter.charge(strip_cost, 1)
         spec before = assembly
@@ -85,6 +140,8 @@ pub fn label(grid: Grid, tile: Tile, edit meter: Meter) -> Summary {
     proof rows_are_joined(unjoined, assembly, row, above, strips)
     above = strips
   }
+
+  proof unfold work_in(grid, tile)
 
   // Until now, a contact has named its strip's piece.
   proof unfold is_joined_above(assembly, tile.bottom)

@@ -207,3 +207,40 @@ proof fn rows_are_joined(
   unfold is_row(before.owners, row - 1, above)
   unfold is_row(before.owners, row, below)
 }
+
+proof fn run_is_one_strip(grid: Grid, row: Size, edge: Size, left: Size, right: Size) {
+  require edge <= left <= right, left == edge or not grid.is_green(Cell { row, column: left - 1 })
+  require every cell: Cell {
+    if cell.row == row and left <= cell.column < right { grid.is_green(cell) }
+  }
+
+  claim strips_between(grid, row, edge, right)
+    == strips_between(grid, row, edge, left) + Int(left < right)
+  decreases right
+
+  if left < right { run_is_one_strip(grid, row, edge, left, right - 1) }
+}
+
+proof fn work_so_far_is_less(grid: Grid, tile: Tile, row: Size, column: Size) {
+  require tile.top <= row < tile.bottom, column <= tile.right
+
+  claim tile.width() * (row + 1 - tile.top) <= work_in(grid, tile).cells
+  claim strips_above(grid, tile, row) + strips_between(grid, row, tile.left, column)
+    <= work_in(grid, tile).strips
+
+  unfold work_in(grid, tile)
+  more_columns_have_more_strips(grid, row, tile.left, column, tile.right)
+  more_rows_have_more_strips(grid, tile, row + 1, tile.bottom)
+}
+
+proof fn more_columns_have_more_strips(grid: Grid, row: Size, left: Size, near: Size, far: Size) {
+  require near <= far
+
+  claim strips_between(grid, row, left, near) <= strips_between(grid, row, left, far)
+}
+
+proof fn more_rows_have_more_strips(grid: Grid, tile: Tile, near: Size, far: Size) {
+  require near <= far
+
+  claim strips_above(grid, tile, near) <= strips_above(grid, tile, far)
+}
