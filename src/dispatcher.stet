@@ -2,7 +2,7 @@
 // nothing. It may act on stale news, which wastes work but can't spoil the collector's answer.
 import ./allowance { Excess }
 import ./protocol { Cause, Job, Outbox }
-import ./tiles { Tile }
+import ./tiles { Cell, Tile }
 
 // How many intervals a job gets on a healthy network before it's given up for lost.
 const least_patience = 3.0
@@ -15,8 +15,56 @@ pub type Dispatcher {
   idle: Deque<Size>,
   next_number: Size = 0,
 }
+  claim every tile, watch in @running { watch.job.tile == tile }
+  claim @idle.size + @running.size >= 1
 
 type Watch { job: Job, patience: F64, waited: F64 = 0.0 }
+
+pub spec fn Dispatcher.runs(self, job: Job) -> Bool { @running.get(job.tile)?.job == job }
+
+// Whether the tile is waiting for a worker, or has one.
+pub spec fn Dispatcher.has(self, tile: Tile) -> Bool { @waiting.has(tile) or @running.has(tile) }
+
+pub spec fn Dispatcher.has_cell(self, cell: Cell) -> Bool {
+  any tile: Tile { @has(tile) and tile.holds(cell) }
+}
+
+// Tiles only wait while some job is running.
+pub spec fn Dispatcher.is_working(self) -> Bool { @waiting.is_empty() or not @running.is_empty() }
+
+// Each job that has started since `before` has been sent out, with an alarm to follow it up.
+pub spec fn Dispatcher.has_sent_new_jobs(self, before: Dispatcher, outbox: Outbox) -> Bool {
+  every job: Job {
+    if @runs(job) and not before.runs(job) { is_sent(job, outbox) }
+  }
+}
+
+spec fn is_sent(job: Job, outbox: Outbox) -> Bool {
+  outbox.messages.has(:assign(job)) and outbox.follows_up(job)
+}
+
+// Nothing is taken out of the outbox, and the only new messages are assignments.
+pub spec fn only_assigns(before: Outbox, after: Outbox) -> Bool {
+  before.alarms.is_prefix_of(after.alarms)
+    and before.messages.is_prefix_of(after.messages)
+    and every message in after.messages { before.messages.has(message) or message is :assign(_) }
+}
+
+// The tile's quarters have taken its place, and no other tile has come or gone.
+spec fn Dispatcher.has_quartered(self, before: Dispatcher, whole: Tile) -> Bool {
+  every tile: Tile {
+    @has(tile)
+      == (whole.quarters().has(tile)
+        or (before.has(tile) and (tile != whole or before.waiting.has(tile))))
+  }
+}
+
+pub proof fn Dispatcher.is_idle_when_done(self) {
+  require @is_working(), every job: Job { not @runs(job) }
+
+  claim every cell: Cell { not @has_cell(cell) }
+  prove every _, watch in @running { @runs(watch.job) }
+}
 
 // `interval` should be long enough for a job to be done and counted if no message goes astray.
 pub fn Dispatcher.start(
@@ -26,6 +74,13 @@ pub fn Dispatcher.start(
   edit outbox: Outbox,
 ) -> Dispatcher {
   require workers >= 1, interval > 0s
+
+  claim result.has(whole) and result.is_working()
+  claim every job: Job {
+    if result.runs(job) { is_sent(job, outbox) }
+  }
+
+  claim only_assigns(old outbox, outbox)
 
   var idle = Deque<Size>()
   for worker in 0..workers { idle.push_back(worker) }
@@ -37,6 +92,19 @@ pub fn Dispatcher.start(
 pub fn Dispatcher.is_finished(self) -> Bool { @waiting.is_empty() and @running.is_empty() }
 
 pub fn Dispatcher.on_give_up(edit self, job: Job, excess: Excess, edit outbox: Outbox) {
+  claim if (old self).runs(job) {
+    @has_quartered(old self, job.tile)
+  } else {
+    identical(self, old self)
+  }
+
+  claim every cell: Cell {
+    if (old self).has_cell(cell) { @has_cell(cell) }
+  }
+
+  claim @has_sent_new_jobs(old self, outbox) and only_assigns(old outbox, outbox)
+  claim if (old self).is_working() { @is_working() }
+
   if @running.get(job.tile)?.job != job { return }
   cause: Cause = match excess {
     :memory => :memory
@@ -47,6 +115,15 @@ pub fn Dispatcher.on_give_up(edit self, job: Job, excess: Excess, edit outbox: O
 }
 
 pub fn Dispatcher.on_follow_up(edit self, job: Job, edit outbox: Outbox) {
+  // A job that goes on is sent again, and followed up again.
+  claim if @runs(job) { is_sent(job, outbox) }
+  claim every cell: Cell {
+    if (old self).has_cell(cell) { @has_cell(cell) }
+  }
+
+  claim @has_sent_new_jobs(old self, outbox) and only_assigns(old outbox, outbox)
+  claim if (old self).is_working() { @is_working() }
+
   edit watch = @running.get(job.tile) else return
   if watch.job != job { return }
   watch.waited += 1.0
@@ -59,13 +136,36 @@ pub fn Dispatcher.on_follow_up(edit self, job: Job, edit outbox: Outbox) {
 
 // The tile may be one that was quartered, and then work on its parts is called off.
 pub fn Dispatcher.on_counted(edit self, counted: Tile, edit outbox: Outbox) {
+  claim every tile: Tile {
+    @has(tile) == ((old self).has(tile) and not counted.encloses(tile))
+  }
+
+  claim @has_sent_new_jobs(old self, outbox) and only_assigns(old outbox, outbox)
+  claim if (old self).is_working() { @is_working() }
+
   @waiting.retain(tile => not counted.encloses(tile))
   var settled = List<Job>()
   for tile, watch in @running {
     if counted.encloses(tile) { settled.push(watch.job) }
   }
 
-  for job in settled {
+  prove every job in settled { counted.encloses(job.tile) }
+  prove every tile, watch in @running {
+    if counted.encloses(tile) { settled.has(watch.job) }
+  }
+
+  spec kept = @waiting
+  for at, job in settled {
+    invariant @waiting == kept
+    invariant every tile: Tile {
+      @running.get(tile)?.job
+        == if (any done in 0..at { settled[done].tile == tile }) {
+          none
+        } else {
+          (old @running).get(tile)?.job
+        }
+    }
+
     @release(job)
 
     // Patience falls far more slowly than it rises, so that few jobs run out of it.
@@ -77,6 +177,17 @@ pub fn Dispatcher.on_counted(edit self, counted: Tile, edit outbox: Outbox) {
 
 // A single cell has no quarters, so it's just assigned again.
 fn Dispatcher.quarter(edit self, job: Job, cause: Cause, edit outbox: Outbox) {
+  proved require @runs(job)
+
+  claim @has_quartered(old self, job.tile)
+  claim if @runs(job) { is_sent(job, outbox) }
+  claim every cell: Cell {
+    if (old self).has_cell(cell) { @has_cell(cell) }
+  }
+
+  claim @has_sent_new_jobs(old self, outbox) and only_assigns(old outbox, outbox)
+  claim if (old self).is_working() { @is_working() }
+
   @release(job)
   quarters = job.tile.quarters()
   if quarters.size > 1 { outbox.record(:quartered(job.tile, cause)) }
@@ -90,7 +201,14 @@ fn Dispatcher.release(edit self, job: Job) {
 }
 
 fn Dispatcher.assign_waiting(edit self, edit outbox: Outbox) {
+  claim every tile: Tile { @has(tile) == (old self).has(tile) }
+  claim @has_sent_new_jobs(old self, outbox) and only_assigns(old outbox, outbox)
+  claim @is_working()
+
   while not @idle.is_empty() and @waiting.pop() is some(tile) {
+    invariant every other: Tile { @has(other) == (old self).has(other) }
+    invariant @has_sent_new_jobs(old self, outbox) and only_assigns(old outbox, outbox)
+
     worker = @idle.pop_front() else panic("a worker is idle")
     job = Job { number: @next_number, worker, tile }
     @next_number += 1

@@ -60,6 +60,10 @@ pub spec fn Outbox.is_true_of(self, grid: Grid) -> Bool {
   every message in @messages { message.is_true_of(grid) }
 }
 
+pub spec fn Outbox.follows_up(self, job: Job) -> Bool {
+  any timer in @alarms { timer.1 == Alarm.follow_up(job) }
+}
+
 pub fn Outbox.send(edit self, take message: Message) { @messages.push(message) }
 pub fn Outbox.set_alarm(edit self, after: Duration, alarm: Alarm) { @alarms.push((after, alarm)) }
 pub fn Outbox.record(edit self, decision: Decision) { @decisions.push(decision) }
