@@ -3,7 +3,8 @@ import ./allowance { Allowance, max_slowness }
 import ./collector { Collector }
 import ./dispatcher { Dispatcher }
 import ./land { Grid }
-import ./protocol { Alarm, Message, Outbox }
+import ./protocol { Alarm, Job, Message, Outbox }
+import ./tiles { Cell }
 import ./worker { Worker }
 
 pub type WorkerCount = Int where 1 <= it <= 1 << 56, "must be from 1 to 2^56"
@@ -13,10 +14,32 @@ pub type Cluster {
   pub readonly collector: Collector,
   workers: List<Worker>,
 }
+  claim @dispatcher.is_working()
+
+  // Each cell either counts already, or is in a tile that the dispatcher still has in hand.
+  claim every cell: Cell {
+    if @collector.grid().whole().holds(cell) {
+      @collector.covers(cell) or @dispatcher.has_cell(cell)
+    }
+  }
 
 // The collector's spaces and the workers' replies are about this map, and are right.
 pub spec fn Cluster.is_true_of(self, grid: Grid) -> Bool {
   @collector.grid() == grid and every worker in @workers { worker.is_true_of(grid) }
+}
+
+pub spec fn Cluster.backs(self, outbox: Outbox) -> Bool {
+  every message in outbox.messages { @collector.backs(message) }
+}
+
+// No cell has stopped counting, and each job that has started has an alarm to follow it up.
+pub spec fn Cluster.carries_on_from(self, before: Cluster, outbox: Outbox) -> Bool {
+  (every cell: Cell {
+    if before.collector.covers(cell) { @collector.covers(cell) }
+  })
+    and every job: Job {
+      if @dispatcher.runs(job) and not before.dispatcher.runs(job) { outbox.follows_up(job) }
+    }
 }
 
 // `interval` is the time between the dispatcher's follow-ups. The workers differ in speed.
@@ -28,7 +51,10 @@ pub fn Cluster.start(
   edit outbox: Outbox,
 ) -> Cluster {
   claim result.is_true_of(grid)
-  claim if (old outbox).is_true_of(grid) { outbox.is_true_of(grid) }
+  claim if (old outbox).messages.is_empty() { outbox.is_true_of(grid) and result.backs(outbox) }
+  claim every job: Job {
+    if result.dispatcher.runs(job) { outbox.follows_up(job) }
+  }
 
   Cluster {
     dispatcher: Dispatcher.start(grid.whole(), workers, interval, edit outbox),
@@ -39,8 +65,10 @@ pub fn Cluster.start(
 
 pub fn Cluster.deliver(edit self, message: Message, grid: Grid, edit outbox: Outbox) {
   proved require @is_true_of(grid) and message.is_true_of(grid) and outbox.is_true_of(grid)
+  proved require @collector.backs(message) and @backs(outbox)
 
   claim @is_true_of(grid) and outbox.is_true_of(grid)
+  claim @backs(outbox) and @carries_on_from(old self, outbox)
 
   match message {
     :assign(job) => @workers[job.worker].on_assign(job, grid, edit outbox)
@@ -53,8 +81,11 @@ pub fn Cluster.deliver(edit self, message: Message, grid: Grid, edit outbox: Out
 pub fn Cluster.ring(edit self, alarm: Alarm, edit outbox: Outbox) {
   spec grid = (old self).collector.grid()
   proved require @is_true_of(grid) and outbox.is_true_of(grid)
+  proved require @backs(outbox)
 
   claim @is_true_of(grid) and outbox.is_true_of(grid)
+  claim @backs(outbox) and @carries_on_from(old self, outbox)
+  claim if alarm is :follow_up(job) and @dispatcher.runs(job) { outbox.follows_up(job) }
 
   match alarm {
     :work_done(job) => @workers[job.worker].on_work_done(job, edit outbox)

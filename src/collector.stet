@@ -2,7 +2,7 @@
 import ./labeling { Summary }
 import ./land { Grid }
 import ./patchwork { Patchwork }
-import ./protocol { Outbox, Overlap }
+import ./protocol { Message, Outbox, Overlap }
 import ./stitching { Stitched, Stitcher }
 import ./tiles { Cell, Tile, times_covered }
 
@@ -20,6 +20,18 @@ pub data Findings { tiles: List<Tile>, stitched: Stitched }
 
 pub spec fn Collector.grid(self) -> Grid { @stitcher.grid() }
 
+// Whether the cell is in an accepted tile.
+pub spec fn Collector.covers(self, cell: Cell) -> Bool {
+  times_covered(@patchwork.accepted.keys(), cell) >= 1
+}
+
+// If the message says that a tile counts, all of that tile really is covered.
+pub spec fn Collector.backs(self, message: Message) -> Bool {
+  every cell: Cell {
+    if message is :counted(tile) and tile.holds(cell) { @covers(cell) }
+  }
+}
+
 // It keeps only the map's size. The rest of the grid is for proofs.
 pub fn Collector.new(grid: Grid) -> Collector {
   claim result.grid() == grid
@@ -31,6 +43,14 @@ pub fn Collector.on_labeled(edit self, summary: Summary, edit outbox: Outbox) {
   proved require summary.is_true_of(@grid())
 
   claim @grid() == (old self).grid()
+  claim every cell: Cell {
+    if (old self).covers(cell) { @covers(cell) }
+  }
+
+  claim outbox.alarms == old outbox.alarms
+  claim every message in outbox.messages {
+    (old outbox.messages).has(message) or (message is :counted(_) and @backs(message))
+  }
 
   // A result's shapes are stitched in once if its tile is accepted, and otherwise not at all.
   claim before Stitcher.add(_, added) { Patchwork.accept(_, added.tile) returned true }
@@ -59,6 +79,7 @@ pub fn Collector.findings(self) -> Findings? {
     }
   }
 
+  claim result is not none or any cell: Cell { @grid().whole().holds(cell) and not @covers(cell) }
   claim if result is some(findings) { findings.stitched.is_true_of(@grid()) }
 
   if not @patchwork.is_complete() { return none }

@@ -27,6 +27,15 @@ pub fn Patchwork.is_complete(self) -> Bool {
     }
   }
 
+  claim result or any cell: Cell {
+    @whole.holds(cell) and times_covered(@accepted.keys(), cell) == 0
+  }
+
+  proof if @gaps.keys().first() is some(gap) {
+    prove times_covered(@gaps.keys(), gap.first_cell()) >= 1
+    prove @whole.holds(gap.first_cell()) and times_covered(@accepted.keys(), gap.first_cell()) == 0
+  }
+
   @gaps.is_empty()
 }
 

@@ -1,11 +1,11 @@
 // Runs the nodes over the faulty network, in simulated time that starts at 0.
 import ./allowance { Allowance }
 import ./cluster { Cluster, WorkerCount }
-import ./collector { Findings }
+import ./collector { Collector, Findings }
 import ./instant { Instant }
 import ./land { Grid }
 import ./network { Faults, Network, Traffic }
-import ./protocol { Alarm, Decision, Message, Outbox }
+import ./protocol { Alarm, Decision, Job, Message, Outbox }
 import ./tiles { Cell, times_covered }
 
 pub data Setup { workers: WorkerCount, allowance: Allowance, faults: Faults, seed: Int }
@@ -31,12 +31,19 @@ pub fn run(grid: Grid, setup: Setup, on_decision: fn(Instant, Decision)) -> Outc
   // The green spaces are the map's own, each with its area and its first cell.
   claim result.findings.stitched.is_true_of(grid)
 
+  // It can't run out of things to do while a cell is still uncovered.
+  claim Collector.findings never returned none
+
   var outbox = Outbox {}, agenda = Agenda {}, now = instant.start, covered_at = instant.start
   var net = Network.new(setup.faults, setup.seed)
   var nodes =
     Cluster.start(grid, setup.workers, setup.allowance, follow_up_interval(setup), edit outbox)
   loop {
     invariant nodes.is_true_of(grid) and outbox.is_true_of(grid) and agenda.is_true_of(grid)
+    invariant nodes.backs(outbox) and agenda.is_backed_by(nodes.collector)
+    invariant every job: Job {
+      if nodes.dispatcher.runs(job) { outbox.follows_up(job) or agenda.follows_up(job) }
+    }
 
     for decision in outbox.decisions {
       if decision is :accepted(_) { covered_at = now }
@@ -53,8 +60,8 @@ pub fn run(grid: Grid, setup: Setup, on_decision: fn(Instant, Decision)) -> Outc
     }
   }
 
-  findings =
-    nodes.collector.findings() else panic("the dispatcher follows up until the map is covered")
+  proof nodes.dispatcher.is_idle_when_done()
+  findings = nodes.collector.findings() else never
   Outcome { findings, covered_at, traffic: net.traffic }
 }
 
@@ -70,6 +77,16 @@ spec fn Agenda.is_true_of(self, grid: Grid) -> Bool {
   }
 }
 
+spec fn Agenda.is_backed_by(self, collector: Collector) -> Bool {
+  every event in @events.items() {
+    if event.happening is :arrival(message) { collector.backs(message) }
+  }
+}
+
+spec fn Agenda.follows_up(self, job: Job) -> Bool {
+  any event in @events.items() { event.happening == Happening.alarm(:follow_up(job)) }
+}
+
 // Sets a node's alarms, and hands its messages to the network.
 fn Agenda.post(edit self, outbox: Outbox, now: Instant, edit net: Network) {
   // The network never alters a message, or makes one up.
@@ -77,6 +94,11 @@ fn Agenda.post(edit self, outbox: Outbox, now: Instant, edit net: Network) {
     if event.happening is :arrival(message) {
       (old @events).items().has(event) or outbox.messages.has(message)
     }
+  }
+
+  // An alarm is never lost.
+  claim every job: Job {
+    if (old self).follows_up(job) or outbox.follows_up(job) { @follows_up(job) }
   }
 
   for (wait, alarm) in outbox.alarms { @add(now.after(wait), :alarm(alarm)) }

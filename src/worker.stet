@@ -9,6 +9,7 @@ pub type Worker { allowance: Allowance, slowness: Slowness, task: Task? = none }
 
 // The simulation works out the reply at once, and holds it back for as long as the work would take.
 type Task { job: Job, reply: Message, is_done: Bool }
+  claim @reply is :labeled(_, _) | :give_up(_, _)
 
 pub spec fn Worker.is_true_of(self, grid: Grid) -> Bool {
   if @task is some(task) { task.reply.is_true_of(grid) } else { true }
