@@ -52,3 +52,16 @@ pub spec fn Region.has_spaces(self, shapes: [Shape]) -> Bool {
     shapes.count(shape => @connects(shape.first, cell)) == Int(@is_green(cell))
   }
 }
+
+// A check on the definitions above: a green cell with no green beside it, above it or below it is a
+// space by itself, whatever touches its corners.
+pub proof fn Region.corners_connect_nothing(self, lone: Cell, other: Cell) {
+  require other != lone
+  require every cell: Cell {
+    if (cell.row - lone.row).abs() + (cell.column - lone.column).abs() == 1 { not @is_green(cell) }
+  }
+
+  claim not @connects(lone, other)
+
+  if @connects(lone, other) { @color_spreads(cell => Int(cell == lone), lone, other) }
+}
