@@ -61,6 +61,17 @@ test "whatever the adversary does first, the survey ends right" (
   game.finish()
 }
 
+test "after a long blackout, the survey still ends right" {
+  var game = Game.new(Speckled { width: 7, height: 5, green: 6, seed: 1 }.grid(), each(1, 4), 600)
+  for _ in 0..5000 {
+    game.play(:lose(0))
+    game.play(:ring(0))
+  }
+
+  expect game.pending.decisions.any(decision => decision is :quartered(_, :silence))
+  game.finish()
+}
+
 test "long random games end right, with races won by parents and by quarters" {
   var decisions = List<Decision>()
   for seed in 0..60 {

@@ -80,6 +80,31 @@ test "the summary's totals are those of the trace" with scenarios {
   })
 }
 
+test "the default faults and seed give README.md's sample run, and another seed doesn't"
+    with scenarios {
+  ending = """
+    tiles accepted: 4, the last at 0.189746s
+    tiles quartered: 1 for memory, 0 for time, 0 for silence
+    results dropped: 0 late, 0 inside a larger tile, 0 repeated
+    messages: 18 sent, 2 lost, 0 repeated, 0 stalled
+    """
+  with_tool(() => {
+    expect run_command("measure park --memory 70").stdout.contains(ending)
+    expect not run_command("measure park --memory 70 --seed 2").stdout.contains(ending)
+  })
+}
+
+test "each fault's option causes that fault alone" with scenarios {
+  with_tool(() => {
+    for (options, traffic) in [
+      ("--repeats 100 --stalls 0", "messages: 4 sent, 0 lost, 4 repeated, 0 stalled"),
+      ("--repeats 0 --stalls 100", " 0 lost, 0 repeated, "),
+    ] {
+      expect run_command("measure park --loss 0 --delay 0s {options}").stdout.contains(traffic)
+    }
+  })
+}
+
 test "a map with no green has no spaces" with scenarios {
   with_tool(() => {
     expect run_command("measure", input: "#.\n").stdout

@@ -20,8 +20,8 @@ type Event { at: Instant, order: Int, happening: Happening }
 type Agenda { events: Heap<Event> = Heap(), scheduled: Int = 0 }
 
 // The run goes on until nothing is left under way, so every late result gets to the collector
-// before its findings are read.
-pub fn run(grid: Grid, setup: Setup, on_decision: fn(Instant, Decision)) -> Outcome {
+// before its findings are read. It uses no clock and no outside randomness, so a seed repeats it.
+pub fn run(grid: Grid, setup: Setup, on_decision: fn(Instant, Decision)) -> Outcome uses nothing {
   // The accepted tiles cover every cell of the map exactly once, and nothing else.
   claim every cell: Cell {
     times_covered(result.findings.tiles, cell)

@@ -1,6 +1,6 @@
 #!/bin/sh
-# Surveys a city of 36 million cells, and then a smaller one on a network that loses nine messages
-# in ten. It runs in an empty folder.
+# Surveys a city of 36 million cells, and then smaller ones on networks that lose nearly every
+# message. It runs in an empty folder.
 set -eu
 
 "$PROGRAM" city --width 6000 --height 6000 > city.txt
@@ -13,3 +13,7 @@ grep -q "match a single machine's" out
 "$PROGRAM" city | "$PROGRAM" measure --loss 90 > out
 tiles=$(sed -n 's/^tiles accepted: \([0-9]*\),.*/\1/p' out)
 test "$tiles" -lt 2000
+
+# The worst loss that's allowed still finishes.
+"$PROGRAM" city --width 96 --height 64 | "$PROGRAM" measure --loss 99 > out
+grep -q "of the map's 6144 cells" out
