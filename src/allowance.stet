@@ -73,8 +73,6 @@ pub fn Meter.charge(edit self, cost: Cost, count: Size) {
     if (old self).has_paid_for(paid) {
       if fails excess { total.exceeds(excess, @allowance, @slowness) } else { @has_paid_for(total) }
     }
-  } by {
-    cases @slowness
   }
 
   bytes = @bytes + cost.bytes * count

@@ -3,7 +3,7 @@
 part proofs/assembly
 
 import ./shapes { Joined, Joiner, Shape, area_labeled }
-import ./spaces { Region, are_neighbors, counts_add }
+import ./spaces { Region, are_neighbors }
 import ./tiles { Cell, Tile }
 
 // The number of the piece that each cell is in, for the cells that have been added.
@@ -92,7 +92,6 @@ pub fn Assembly.add(edit self, piece: Shape, home: ProofOnly<Region>) -> Size {
     )
   )
   proof adding_keeps_measure(@region, home, before.owners, @owners, before.joiner.pieces, piece)
-  proof @region.connects_itself(piece.first)
   number
 }
 
@@ -109,10 +108,8 @@ pub fn Assembly.join(edit self, a: Size, b: Size) {
     }
   }
 
-  spec before = @joiner
   proof neighbors_connect_roots(self, a, b)
   @joiner.join(a, b)
-  proof joining_stays_real(@region, before, @joiner, before.root(a), before.root(b))
 }
 
 pub fn Assembly.finish(self) -> Joined {

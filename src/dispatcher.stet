@@ -50,7 +50,8 @@ pub spec fn only_assigns(before: Outbox, after: Outbox) -> Bool {
     and every message in after.messages { before.messages.has(message) or message is :assign(_) }
 }
 
-// The tile's quarters have taken its place, and no other tile has come or gone.
+// The tile's quarters have taken its place, and no other tile has come or gone. A tile is never
+// both running and waiting, but that isn't proved, so this allows for it.
 spec fn Dispatcher.has_quartered(self, before: Dispatcher, whole: Tile) -> Bool {
   every tile: Tile {
     @has(tile)
@@ -63,7 +64,6 @@ pub proof fn Dispatcher.is_idle_when_done(self) {
   require @is_working(), every job: Job { not @runs(job) }
 
   claim every cell: Cell { not @has_cell(cell) }
-  prove every _, watch in @running { @runs(watch.job) }
 }
 
 // `interval` should be long enough for a job to be done and counted if no message goes astray.
@@ -206,9 +206,6 @@ fn Dispatcher.assign_waiting(edit self, edit outbox: Outbox) {
   claim @is_working()
 
   while not @idle.is_empty() and @waiting.pop() is some(tile) {
-    invariant every other: Tile { @has(other) == (old self).has(other) }
-    invariant @has_sent_new_jobs(old self, outbox) and only_assigns(old outbox, outbox)
-
     worker = @idle.pop_front() else panic("a worker is idle")
     job = Job { number: @next_number, worker, tile }
     @next_number += 1

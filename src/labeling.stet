@@ -40,6 +40,7 @@ pub spec fn times_reported(contacts: [Contact], border: Border) -> Int {
   contacts.count(contact => contact.border == border)
 }
 
+// The cells and the strips that labeling all of this tile takes.
 pub spec fn work_in(grid: Grid, tile: Tile) -> Work {
   opaque
 
@@ -103,14 +104,12 @@ pub fn label(grid: Grid, tile: Tile, edit meter: Meter) -> Summary {
     meter.charge(cell_cost, tile.width())
     var strips = List<Strip>(), column = tile.left
     while column < tile.right {
-      invariant assembly.region == Region { grid, tile } and tile.left <= column <= tile.right + 1
+      invariant has_reached(assembly, row, column) and is_joined_above(assembly, row)
+
+      // No strip is cut in two, so neighbors in one row are always in one piece.
       invariant column == tile.left
         or column > tile.right
         or not grid.is_green(Cell { row, column: column - 1 })
-      invariant has_reached(assembly, row, column) and is_joined_above(assembly, row)
-      invariant is_row(assembly.owners, row - 1, above) and is_row(assembly.owners, row, strips)
-      invariant are_contacts(assembly.owners, tile, contacts)
-      invariant meter.allowance == old meter.allowance and meter.slowness == old meter.slowness
       invariant meter.has_paid_for(Work {
         ..row_paid,
         strips: row_paid.strips + strips_between(grid, row, tile.left, min(column, tile.right)),
@@ -123,12 +122,9 @@ pub fn label(grid: Grid, tile: Tile, edit meter: Meter) -> Summary {
       if column > left {
         meter.charge(strip_cost, 1)
         spec before = assembly
-        spec earlier = contacts
         strip = add_strip(edit assembly, row, left, column)
         add_contacts(edit contacts, tile, strip)
         proof strip_keeps_rows(before, assembly, above, strips, strip)
-        proof strip_keeps_joins(before, assembly, strip)
-        proof strip_keeps_contacts(before.owners, assembly.owners, tile, earlier, contacts, strip)
         strips.push(strip)
       }
 
@@ -141,23 +137,11 @@ pub fn label(grid: Grid, tile: Tile, edit meter: Meter) -> Summary {
     above = strips
   }
 
-  proof unfold work_in(grid, tile)
-
   // Until now, a contact has named its strip's piece.
   proof unfold is_joined_above(assembly, tile.bottom)
   joined = assembly.finish()
-  spec by_piece = contacts
-  proof unfold are_contacts(assembly.owners, tile, contacts)
   for edit contact in contacts { contact.shape = joined.labels[contact.shape] }
-  prove contacts.size == by_piece.size and every at, contact in contacts {
-    contact.border == by_piece[at].border and contact.shape == joined.labels[by_piece[at].shape]
-  }
 
-  prove every border: Border {
-    times_reported(contacts, border) == times_reported(by_piece, border)
-  }
-
-  proof unfold Summary { tile, shapes: joined.shapes, contacts }.is_true_of(grid)
   Summary { tile, shapes: joined.shapes, contacts }
 }
 
@@ -173,13 +157,7 @@ fn end_of_green(grid: Grid, row: Size, left: Size, limit: Size) -> Size {
   claim result == limit or not grid.is_green(Cell { row, column: result })
 
   var column = left
-  while column < limit and grid.at(Cell { row, column }).is_green {
-    invariant every cell: Cell {
-      if cell.row == row and left <= cell.column < column { grid.is_green(cell) }
-    }
-
-    column += 1
-  }
+  while column < limit and grid.at(Cell { row, column }).is_green { column += 1 }
 
   column
 }
@@ -208,7 +186,6 @@ fn add_strip(edit assembly: Assembly, row: Size, left: Size, right: Size) -> Str
   }
 
   proof home.strip_is_one_space()
-  proof assembly.owners_are_pieces()
   shape = Shape { first: Cell { row, column: left }, area: right - left }
   Strip { row, left, right, piece: assembly.add(shape, proof_only(home)) }
 }
@@ -243,17 +220,7 @@ fn join_rows(edit assembly: Assembly, above: [Strip], below: [Strip]) {
   var above_at = 0, below_at = 0
   proof rows_touch(assembly, above, below)
   while above.get(above_at) is some(upper) and below.get(below_at) is some(lower) {
-    invariant assembly.region == old assembly.region
-      and identical(assembly.owners, old assembly.owners)
-    invariant assembly.joiner.pieces.size == old assembly.joiner.pieces.size
-    invariant every x in 0..assembly.joiner.pieces.size {
-      every y in 0..assembly.joiner.pieces.size {
-        if (old assembly).joiner.root(x) == (old assembly).joiner.root(y) {
-          assembly.joiner.root(x) == assembly.joiner.root(y)
-        }
-      }
-    }
-
+    // A strip is only passed once it's been joined to all that it touches in the other row.
     invariant every i, a in above {
       every j, b in below {
         if (i < above_at or j < below_at) and max(a.left, b.left) < min(a.right, b.right) {
@@ -265,8 +232,6 @@ fn join_rows(edit assembly: Assembly, above: [Strip], below: [Strip]) {
     if share_a_column(upper, lower) { assembly.join(upper.piece, lower.piece) }
     if upper.right < lower.right { above_at += 1 } else { below_at += 1 }
   }
-
-  proof assembly.owners_are_pieces()
 }
 
 fn add_contacts(edit contacts: List<Contact>, tile: Tile, strip: Strip) {
@@ -306,17 +271,6 @@ fn add_along(edit contacts: List<Contact>, strip: Strip, from: Size, to: Size, s
   }
 
   for column in from..to {
-    invariant every border: Border {
-      times_reported(contacts, border)
-        == times_reported(old contacts, border)
-          + Int(is_along(border, strip.row, from, column, side))
-    }
-
-    invariant every contact in contacts {
-      (old contacts).has(contact)
-        or (contact.shape == strip.piece and is_along(contact.border, strip.row, from, to, side))
-    }
-
     contacts.push(Contact {
       border: border_of(Cell { row: strip.row, column }, side),
       shape: strip.piece,

@@ -33,7 +33,6 @@ pub fn Patchwork.is_complete(self) -> Bool {
 
   proof if @gaps.keys().first() is some(gap) {
     prove times_covered(@gaps.keys(), gap.first_cell()) >= 1
-    prove @whole.holds(gap.first_cell()) and times_covered(@accepted.keys(), gap.first_cell()) == 0
   }
 
   @gaps.is_empty()

@@ -146,16 +146,8 @@ pub fn Joiner.finish(self) -> Joined {
       every b in 0..number { (labels[a] == labels[b]) == (@root(a) == @root(b)) }
     }
 
-    invariant every label in 0..@pieces.size {
-      area_labeled(@pieces, labels, label)
-        == if label < shapes.size { shapes[label].area } else { 0 }
-    }
-
-    invariant shapes.size <= number
-    invariant every done in 0..number { shapes[labels[done]].first <= @pieces[done].first }
-    invariant every label, shape in shapes {
-      any done in 0..number { labels[done] == label and @pieces[done].first == shape.first }
-    }
+    // Each shape has the area of its pieces so far.
+    invariant every label, shape in shapes { shape.area == area_labeled(@pieces, labels, label) }
 
     parent = @parents[number]
     if parent == number {

@@ -62,6 +62,4 @@ pub proof fn Region.corners_connect_nothing(self, lone: Cell, other: Cell) {
   }
 
   claim not @connects(lone, other)
-
-  if @connects(lone, other) { @color_spreads(cell => Int(cell == lone), lone, other) }
 }

@@ -1,9 +1,9 @@
 // Joins the shapes of neighboring tiles, which may be of any sizes and come in any order.
 part proofs/stitching
 
-import ./assembly { Assembly, Owners }
+import ./assembly { Assembly }
 import ./borders { Border, border_between, cell_inside, lies_along }
-import ./labeling { Contact, Summary, times_reported }
+import ./labeling { Contact, Summary }
 import ./land { Grid }
 import ./shapes { Shape }
 import ./spaces { Region, are_neighbors }
@@ -75,25 +75,8 @@ fn add_shapes(edit assembly: Assembly, summary: Summary) -> List<Size> {
 
   claim adds_tile(old assembly, assembly, summary, result)
 
-  proof unfold summary.is_true_of(home.grid)
-  proof home.spaces_are_apart(summary.shapes)
-  proof assembly.owners_are_pieces()
   var pieces = List<Size>()
   for at, shape in summary.shapes {
-    invariant assembly.region == old assembly.region and pieces.size == at
-    invariant assembly.joiner.pieces.size >= old assembly.joiner.pieces.size
-    invariant every piece in 0..old assembly.joiner.pieces.size {
-      assembly.joiner.root(piece) == (old assembly).joiner.root(piece)
-    }
-
-    invariant every done in 0..at {
-      every cell: Cell {
-        if home.connects(summary.shapes[done].first, cell) {
-          assembly.owners.get(cell) == pieces[done]
-        }
-      }
-    }
-
     invariant every cell: Cell {
       assembly.owners.get(cell) == (old assembly).owners.get(cell)
         or any done in 0..at { home.connects(summary.shapes[done].first, cell) }
@@ -119,17 +102,6 @@ fn join_contacts(
   claim are_joined(assembly, old loose, loose, contacts, pieces)
 
   for at, contact in contacts {
-    invariant assembly.region == old assembly.region
-      and identical(assembly.owners, old assembly.owners)
-    invariant assembly.joiner.pieces.size == old assembly.joiner.pieces.size
-    invariant every x in 0..assembly.joiner.pieces.size {
-      every y in 0..assembly.joiner.pieces.size {
-        if (old assembly).joiner.root(x) == (old assembly).joiner.root(y) {
-          assembly.joiner.root(x) == assembly.joiner.root(y)
-        }
-      }
-    }
-
     invariant are_joined(assembly, old loose, loose, contacts[..at], pieces)
 
     piece = pieces[contact.shape]
@@ -139,8 +111,6 @@ fn join_contacts(
       none => loose[contact.border] = piece
     }
   }
-
-  proof assembly.owners_are_pieces()
 }
 
 pub fn Stitcher.finish(self) -> Stitched {
@@ -150,8 +120,6 @@ pub fn Stitcher.finish(self) -> Stitched {
 
   claim result.is_true_of(@grid())
 
-  proof unfold is_stitched(@assembly, @loose)
-  proof @assembly.owners_are_pieces()
   joined = @assembly.finish()
   pieces = @assembly.joiner.pieces
   memberships = List.filled_by(pieces.size, number => Membership {

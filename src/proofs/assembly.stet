@@ -17,8 +17,6 @@ pub proof fn Assembly.owners_are_pieces(self) {
   }
 
   claim every number, piece in @joiner.pieces { @owners.get(piece.first) == number }
-
-  unfold are_measured(@region, @owners, @joiner.pieces)
 }
 
 proof fn adding_keeps_measure(
@@ -41,8 +39,6 @@ proof fn adding_keeps_measure(
 
   claim are_measured(region, after, pieces + [piece])
 
-  unfold are_measured(region, before, pieces)
-  unfold are_measured(region, after, pieces + [piece])
   cells = region.grid.all_cells()
   home.connects_itself(piece.first)
   prove every cell: Cell {
@@ -56,11 +52,6 @@ proof fn adding_keeps_measure(
     cell => home.connects(piece.first, cell),
     cell => after.get(cell) == pieces.size,
   )
-  prove every number, other in pieces {
-    other.area == cells.count(cell => after.get(cell) == number)
-  } by {
-    count_same(cells, cell => before.get(cell) == number, cell => after.get(cell) == number)
-  }
 }
 
 proof fn root_connects(assembly: Assembly, cell: Cell, piece: Int) {
@@ -70,8 +61,6 @@ proof fn root_connects(assembly: Assembly, cell: Cell, piece: Int) {
   claim assembly.region.connects(assembly.joiner.pieces[assembly.joiner.root(piece)].first, cell)
 
   pieces = assembly.joiner.pieces
-  unfold are_measured(assembly.region, assembly.owners, pieces)
-  unfold joins_are_real(assembly.region, assembly.joiner)
   assembly.region.connects_through(
     pieces[assembly.joiner.root(piece)].first,
     pieces[piece].first,
@@ -90,7 +79,6 @@ proof fn neighbors_connect_roots(assembly: Assembly, a: Size, b: Size) {
     pieces[assembly.joiner.root(a)].first,
     pieces[assembly.joiner.root(b)].first,
   )
-  assembly.owners_are_pieces()
   first_a = pieces[assembly.joiner.root(a)].first
   first_b = pieces[assembly.joiner.root(b)].first
   prove every cell_a: Cell {
@@ -102,46 +90,9 @@ proof fn neighbors_connect_roots(assembly: Assembly, a: Size, b: Size) {
       }
     }
   } by {
-    root_connects(assembly, cell_a, a)
-    root_connects(assembly, cell_b, b)
     region.connects_neighbors(cell_a, cell_b)
     region.connects_back(first_b, cell_b)
     region.connects_through(first_a, cell_a, cell_b)
-    region.connects_through(first_a, cell_b, first_b)
-  }
-}
-
-// `a` and `b` are the roots of the two shapes.
-proof fn joining_stays_real(region: Region, before: Joiner, after: Joiner, a: Int, b: Int) {
-  pieces = before.pieces
-
-  require joins_are_real(region, before), after.pieces == pieces
-  require 0 <= a < pieces.size,
-    0 <= b < pieces.size,
-    region.connects(pieces[a].first, pieces[b].first)
-  require every piece in 0..pieces.size {
-    after.root(piece)
-      == if before.root(piece) == a or before.root(piece) == b {
-        min(a, b)
-      } else {
-        before.root(piece)
-      }
-  }
-
-  claim joins_are_real(region, after)
-  unfold joins_are_real(region, before)
-  unfold joins_are_real(region, after)
-  region.connects_back(pieces[a].first, pieces[b].first)
-  prove every number, piece in pieces {
-    region.connects(pieces[after.root(number)].first, piece.first)
-  } by {
-    if after.root(number) != before.root(number) {
-      region.connects_through(
-        pieces[after.root(number)].first,
-        pieces[before.root(number)].first,
-        piece.first,
-      )
-    }
   }
 }
 
@@ -169,21 +120,6 @@ proof fn area_counts_cells(
   if labels.last() is some(last) {
     earlier = labels[..labels.size - 1]
     area_counts_cells(region, owners, pieces, earlier, label)
-    unfold are_measured(region, owners, pieces)
-    if last == label {
-      counts_add(
-        cells,
-        cell => label_of(owners, earlier, cell) == label,
-        cell => owners.get(cell) == earlier.size,
-        cell => label_of(owners, labels, cell) == label,
-      )
-    } else {
-      count_same(
-        cells,
-        cell => label_of(owners, earlier, cell) == label,
-        cell => label_of(owners, labels, cell) == label,
-      )
-    }
   }
 }
 
@@ -216,7 +152,6 @@ proof fn shapes_are_spaces(assembly: Assembly, joined: Joined) {
   }
 
   assembly.owners_are_pieces()
-  prove every label, shape in shapes { label_of(owners, labels, shape.first) == label }
 
   // Two cells have the same label just when they're connected.
   prove every a: Cell {
@@ -234,7 +169,6 @@ proof fn shapes_are_spaces(assembly: Assembly, joined: Joined) {
   } by {
     root = pieces[assembly.joiner.root(owners[a])].first
     root_connects(assembly, a, owners[a])
-    root_connects(assembly, b, owners[b])
     region.connects_back(root, a)
     region.connects_through(a, root, b)
   }
@@ -246,7 +180,6 @@ proof fn shapes_are_spaces(assembly: Assembly, joined: Joined) {
   }
 
   prove every label, shape in shapes { region.has_space(shape) } by {
-    unfold are_measured(region, owners, pieces)
     area_counts_cells(region, owners, pieces, labels, label)
     count_same(
       region.grid.all_cells(),
@@ -257,14 +190,5 @@ proof fn shapes_are_spaces(assembly: Assembly, joined: Joined) {
 
   prove every cell: Cell {
     shapes.count(shape => region.connects(shape.first, cell)) == Int(region.is_green(cell))
-  } by {
-    if region.is_green(cell) {
-      count_differs_at(
-        shapes,
-        label_of(owners, labels, cell),
-        shape => region.connects(shape.first, cell),
-        _ => false,
-      )
-    }
   }
 }

@@ -102,51 +102,13 @@ proof fn strip_keeps_rows(
   require adds(before.owners, after.owners, strip), has_reached(before, strip.row, strip.left)
   require is_row(before.owners, strip.row - 1, above), is_row(before.owners, strip.row, strips)
 
-  claim is_row(after.owners, strip.row - 1, above) by {
-    unfold is_row(before.owners, strip.row - 1, above)
-    unfold is_row(after.owners, strip.row - 1, above)
-  }
+  claim is_row(after.owners, strip.row - 1, above)
 
   claim is_row(after.owners, strip.row, strips + [strip]) by {
-    unfold is_row(before.owners, strip.row, strips)
-    unfold is_row(after.owners, strip.row, strips + [strip])
     prove every other in strips { other.right <= strip.left } by {
       prove before.owners.has(Cell { row: other.row, column: other.right - 1 })
     }
   }
-}
-
-proof fn strip_keeps_joins(before: Assembly, after: Assembly, strip: Strip) {
-  require adds(before.owners, after.owners, strip), has_reached(before, strip.row, strip.left)
-  require is_joined_above(before, strip.row)
-  require strip.left == 0 or not before.owners.has(Cell { row: strip.row, column: strip.left - 1 })
-  require every a: Cell {
-    every b: Cell {
-      if before.has_joined(a, b) { after.has_joined(a, b) }
-    }
-  }
-
-  claim is_joined_above(after, strip.row)
-
-  unfold is_joined_above(before, strip.row)
-  unfold is_joined_above(after, strip.row)
-}
-
-proof fn strip_keeps_contacts(
-  before: Owners,
-  after: Owners,
-  tile: Tile,
-  earlier: [Contact],
-  contacts: [Contact],
-  strip: Strip,
-) {
-  require adds(before, after, strip), adds_contacts(earlier, contacts, tile, strip)
-  require are_contacts(before, tile, earlier)
-
-  claim are_contacts(after, tile, contacts)
-
-  unfold are_contacts(before, tile, earlier)
-  unfold are_contacts(after, tile, contacts)
 }
 
 // Strips that share a column have cells that are neighbors.
@@ -201,11 +163,6 @@ proof fn rows_are_joined(
   }
 
   claim is_joined_above(after, row + 1)
-
-  unfold is_joined_above(before, row)
-  unfold is_joined_above(after, row + 1)
-  unfold is_row(before.owners, row - 1, above)
-  unfold is_row(before.owners, row, below)
 }
 
 proof fn run_is_one_strip(grid: Grid, row: Size, edge: Size, left: Size, right: Size) {
@@ -228,19 +185,11 @@ proof fn work_so_far_is_less(grid: Grid, tile: Tile, row: Size, column: Size) {
   claim strips_above(grid, tile, row) + strips_between(grid, row, tile.left, column)
     <= work_in(grid, tile).strips
 
-  unfold work_in(grid, tile)
   more_columns_have_more_strips(grid, row, tile.left, column, tile.right)
-  more_rows_have_more_strips(grid, tile, row + 1, tile.bottom)
 }
 
 proof fn more_columns_have_more_strips(grid: Grid, row: Size, left: Size, near: Size, far: Size) {
   require near <= far
 
   claim strips_between(grid, row, left, near) <= strips_between(grid, row, left, far)
-}
-
-proof fn more_rows_have_more_strips(grid: Grid, tile: Tile, near: Size, far: Size) {
-  require near <= far
-
-  claim strips_above(grid, tile, near) <= strips_above(grid, tile, far)
 }

@@ -5,8 +5,6 @@ proof fn Region.walk_connects(self, walk: Walk, from: Cell, to: Cell) {
   require @leads(walk, from, to)
 
   claim @connects(from, to)
-
-  unfold @connects(from, to)
 }
 
 pub proof fn Region.connects_itself(self, cell: Cell) {
@@ -30,7 +28,6 @@ pub proof fn Region.connects_back(self, a: Cell, b: Cell) {
 
   claim @connects(b, a)
 
-  unfold @connects(a, b)
   prove every walk: Walk {
     if @leads(walk, a, b) { @connects(b, a) }
   } by {
@@ -63,12 +60,6 @@ pub proof fn Region.connects_in_part(self, tile: Tile, a: Cell, b: Cell) {
   require @tile.encloses(tile), inner.connects(a, b)
 
   claim @connects(a, b)
-  unfold inner.connects(a, b)
-  prove every walk: Walk {
-    if inner.leads(walk, a, b) { @connects(a, b) }
-  } by {
-    @walk_connects(walk, a, b)
-  }
 }
 
 // If green neighbors always have the same color, so do any two cells that are connected.
@@ -82,7 +73,6 @@ pub proof fn Region.color_spreads(self, color: fn(Cell) -> Int, from: Cell, to: 
 
   claim color(from) == color(to)
 
-  unfold @connects(from, to)
   prove every walk: Walk {
     if @leads(walk, from, to) { color(from) == color(to) }
   } by {
@@ -90,7 +80,7 @@ pub proof fn Region.color_spreads(self, color: fn(Cell) -> Int, from: Cell, to: 
   }
 }
 
-pub proof fn counts_add(
+proof fn counts_add(
   cells: [Cell],
   some_of: fn(Cell) -> Bool,
   rest: fn(Cell) -> Bool,
@@ -160,8 +150,6 @@ proof fn Region.strip_counts(self, end: Size) {
   if end > @tile.left {
     last = Cell { row: @tile.top, column: end - 1 }
     @strip_counts(end - 1)
-    prove @grid.is_green(last)
-    prove cells.count(cell => cell == last) == cells.count_of(last)
     counts_add(
       cells,
       cell => @tile.holds(cell) and cell.column < end - 1,

@@ -123,21 +123,6 @@ proof fn contacts_name_owners(before: Assembly, after: Assembly, summary: Summar
       any contact in contacts { contact.border == border }
     }
   }
-
-  unfold summary.is_true_of(grid)
-  prove every later in 0..contacts.size {
-    every at in 0..later { contacts[at].border != contacts[later].border }
-  } by {
-    prove times_reported(contacts, contacts[at].border) <= 1
-  }
-
-  prove every border: Border {
-    if cell_inside(summary.tile, border) is some(cell) and grid.is_green(cell) {
-      any contact in contacts { contact.border == border }
-    }
-  } by {
-    prove times_reported(contacts, border) == 1
-  }
 }
 
 proof fn contacts_meet_neighbors(
@@ -155,9 +140,7 @@ proof fn contacts_meet_neighbors(
 
   claim are_ready(after, loose, summary.contacts, pieces)
 
-  contacts_name_owners(before, after, summary, pieces)
   after.owners_are_pieces()
-  unfold is_stitched(before, loose)
 }
 
 proof fn stays_stitched(
@@ -182,10 +165,7 @@ proof fn stays_stitched(
 
   claim is_stitched(after, loose)
   contacts_name_owners(before, unjoined, summary, pieces)
-  before.owners_are_pieces()
   after.owners_are_pieces()
-  unfold is_stitched(before, was_loose)
-  unfold is_stitched(after, loose)
 
   // Neighbors inside the tile are in one piece.
   prove every a: Cell {
@@ -195,7 +175,6 @@ proof fn stays_stitched(
       }
     }
   } by {
-    unfold summary.is_true_of(home.grid)
     home.spaces_are_apart(summary.shapes)
     home.connects_neighbors(a, b)
     prove every shape in summary.shapes {
@@ -221,7 +200,6 @@ proof fn stays_stitched(
     }
   } by {
     prove cell_inside(summary.tile, border_between(a, b)) == a
-    prove border_between(a, b) == border_between(b, a)
     prove was_loose.get(border_between(a, b)) == before.owners.get(b)
   }
 
@@ -232,7 +210,5 @@ proof fn stays_stitched(
         loose.get(border_between(a, b)) == was_loose.get(border_between(a, b))
       }
     }
-  } by {
-    prove cell_inside(summary.tile, border_between(a, b)) is none
   }
 }
