@@ -117,6 +117,7 @@ pub fn Assembly.finish(self) -> Joined {
   proved require @is_complete()
 
   claim @region.has_spaces(result.shapes)
+  claim result.shapes.sum(shape => shape.area) == @joiner.pieces.sum(piece => piece.area)
   claim result.labels.size == @joiner.pieces.size
   claim every label in result.labels { label < result.shapes.size }
   claim every cell: Cell {

@@ -20,15 +20,18 @@ pub data Stitched { spaces: List<Shape>, memberships: List<Membership> }
 // Says which green space a tile's shape is part of. The space is named by its first cell.
 pub data Membership { piece: Shape, space: Cell }
 
-// The spaces are the map's green spaces, and each piece is connected to the one that it names.
+// The spaces are the map's green spaces, and each piece is connected to the one that it names. The
+// pieces have all of their area, so a short list of memberships won't do.
 pub spec fn Stitched.is_true_of(self, grid: Grid) -> Bool {
   opaque
 
   map = Region { grid, tile: grid.whole() }
-  map.has_spaces(@spaces) and every member in @memberships {
-    map.connects(member.space, member.piece.first)
-      and any space in @spaces { space.first == member.space }
-  }
+  map.has_spaces(@spaces)
+    and @memberships.sum(member => member.piece.area) == @spaces.sum(space => space.area)
+    and every member in @memberships {
+      map.connects(member.space, member.piece.first)
+        and any space in @spaces { space.first == member.space }
+    }
 }
 
 pub spec fn Stitcher.grid(self) -> Grid { @assembly.region.grid }
