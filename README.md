@@ -53,19 +53,45 @@ The **network** (src/network.stet) loses, repeats, delays and reorders messages,
 routes for up to 2 seconds at a time.
 
 ## How sure it is
-**Proved,** for every input:
-- When a survey finishes, its accepted tiles cover every cell exactly once, whatever the network
-  did. So a tile and its quarters never both count.
-- The collector stitches a result in once if it accepts the tile, and otherwise not at all.
-- A tile's quarters hold each of its cells once, and no others.
-- Two cells share a border just when they're side by side, and two runs of green in neighboring rows
-  are taken to touch just when they share a column. A corner is enough for neither.
-- A join merges two shapes and changes no other, and adding up shapes keeps the total area.
+**Proved,** for every map and every option, whatever the network does:
+- When a survey finishes, its accepted tiles cover every cell exactly once. So a tile and its
+  quarters never both count. The collector stitches a result in once if it accepts the tile, and
+  otherwise not at all.
+- When a survey finishes, it has each of the map's green spaces once, with the right area and first
+  cell, and no others. A space is all the green that you can walk to by steps up, down, left and
+  right. src/spaces.stet says that in a page, and the claims on `simulation.run` use it.
+- The same holds of each worker's result, within its tile. The result also names the right shape at
+  each border where green reaches the tile's edge, and names no other border.
+- A worker or the collector only joins two pieces that have cells side by side. A corner is never
+  enough, inside a tile or between tiles.
+- A worker labels a tile just when it fits that worker's allowance, at that worker's speed and the
+  costs above. Otherwise it gives up, but never on a single cell.
+- When the dispatcher hears that a running job was given up, it takes on that tile's quarters. They
+  hold each of its cells once, and no others.
+- A survey never stops with a cell uncovered. Each cell that doesn't count yet is in a tile that's
+  waiting or running, tiles only wait while a job is running, and each running job has a follow-up
+  to come.
 
-**Checked on every run,** and tested: the areas, and the space that each tile's shapes belong to,
-equal those of a flood fill of the whole map. If they didn't, the program would panic and print no
-report. This is what covers finding the runs and borders, and making the right joins from them.
+**Where the proofs stop:**
+- They don't show that a survey ends, which depends on the network's luck, or that it can't panic on
+  a bad index or an overflow.
+- They start from the grid that was read, and end at the collector's findings. Reading the map and
+  the options, and printing the findings, are outside them.
 
-**Only tested:** that a survey finishes, that tiles over an allowance are quartered and never count,
-that a seed repeats its run, and reading the map, printing the report and drawing the picture. The
-tests include an adversary that delivers, repeats and loses messages and rings alarms in any order.
+**Checked on every run:** the areas equal those of a flood fill of the whole map, each tile's shapes
+are in the spaces that it finds, and those shapes add up to each space. If not, the program panics.
+It's proved that no report is written unless this check has passed. The check and the flood fill are
+themselves only tested.
+
+**Only tested:**
+- That a survey ends, even after a blackout or with 99% loss. That includes that the collector
+  accepts a tile if none of its cells is covered, and that silence leads to quartering.
+- That each worker is given the allowance and the speed described above, and so that no tile counts
+  in a whole survey if it was too much for the worker that had it.
+- That a seed repeats its run. The compiler does check that the simulation uses no clock and no
+  outside randomness.
+- Reading the map and the options, the network's fault rates, the order and wording of the report,
+  the trace, the picture and the made-up cities.
+
+The tests include an adversary that delivers, repeats and loses messages and rings alarms in any
+order.
