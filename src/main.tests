@@ -154,6 +154,14 @@ test "saves a picture, but never over the map" with scenarios {
   })
 }
 
+test "a map that's read from standard input isn't replaced by its picture" with scenarios {
+  with_tool(() => {
+    ran = run_command("measure --picture park", input: park)
+    expect read_file("park") == park
+    expect ran == refusal("--picture names the map (see --help)")
+  })
+}
+
 // Surveys a map, and asks for its report as if another map had been read.
 fn is_reported(surveyed: Str, audited: Str) -> Bool {
   faults = Faults { loss: 0, repeats: 0, stalls: 0, delay: 0s }
