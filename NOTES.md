@@ -31,4 +31,5 @@
   after the last tile was accepted.
 - A tile that's over both allowances is reported under the one that ran out first.
 - Spaces of equal area, and the tiles, are listed in reading order.
-- `--picture` replaces its file, but is refused if that's the FILE being measured.
+- `--picture` replaces its file, but is refused if that file holds the map being measured, even one
+  that was piped in.

@@ -69,18 +69,29 @@ fn Measure.setup(self) -> Setup {
   }
 }
 
-fn Measure.would_replace_map(self) -> Bool {
-  @file is some(map) and @picture is some(out) and io.is_same_file(map.path(), out.path())
+type PictureIsMap {}
+
+fn Measure.read_map(self) -> Grid {
+  text = io.reader_or_stdin(@file?.path()).read_all()
+  if @would_replace_map(text) { fail PictureIsMap {} }
+  land.parse(text)
+}
+
+// A map that's piped in has no name to compare, so its file is also known by what it holds.
+fn Measure.would_replace_map(self, text: [u8]) -> Bool {
+  out = @picture else return false
+  if @file is some(map) and io.is_same_file(map.path(), out.path()) { return true }
+  stat = io.stat(out.path()) else return false
+  stat.kind == :file and stat.size == text.size and io.read(out.path()) == text
 }
 
 fn measure(options: Measure) -> u8 {
-  would_replace_map = options.would_replace_map() catch e { return io.report(2, "map-tiles: {e}") }
-  if would_replace_map {
-    return cli.report(cli.invalid("map-tiles", "--picture names the map"))
-  }
-
-  grid = land.parse(io.reader_or_stdin(options.file?.path()).read_all()) catch e {
-    return io.report(2, "map-tiles: {e}")
+  grid = options.read_map() catch e {
+    return match e {
+      PictureIsMap(_) => cli.report(cli.invalid("map-tiles", "--picture names the map"))
+      land.ParseError(reason) => io.report(2, "map-tiles: {reason}")
+      io.Error(reason) => io.report(2, "map-tiles: {reason}")
+    }
   }
 
   var tally = Tally {}
