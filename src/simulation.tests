@@ -1,3 +1,4 @@
+import tasks
 import ./network { Delay, Percent }
 import ./samples { Speckled, ample, bytes_for, expect_right, fits, grid_of, time_for }
 import ./tiles { Tile }
@@ -145,4 +146,16 @@ test "a seed repeats its run, and another seed gives another" {
   setup = Setup { workers: 4, allowance: tight, faults: stormy, seed: 7 }
   expect traced(town(), setup) == traced(town(), setup)
   expect traced(town(), setup).1 != traced(town(), Setup { ..setup, seed: 8 }).1
+}
+
+// Whether the town can be surveyed in 16 MB, which is far more than its 208 cells need.
+fn fits_in_memory(workers: WorkerCount, seed: Int) -> Bool {
+  setup = Setup { workers, allowance: tight, faults: stormy, seed }
+  tasks.isolated(limits: tasks.Limits { memory: 16 << 20 }, () => {
+    expect_right(town(), run(town(), setup, (_, _) => {}).findings)
+  }) succeeds
+}
+
+test "a small map with a billion workers doesn't run out of memory" {
+  expect fits_in_memory(1_000_000_000, 1)
 }
