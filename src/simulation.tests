@@ -159,3 +159,10 @@ fn fits_in_memory(workers: WorkerCount, seed: Int) -> Bool {
 test "a small map with a billion workers doesn't run out of memory" {
   expect fits_in_memory(1_000_000_000, 1)
 }
+
+test "a survey's memory doesn't depend on how many workers are idle" (
+  workers: WorkerCount,
+  seed: Int,
+) {
+  expect fits_in_memory(workers, seed)
+}
