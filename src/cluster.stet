@@ -12,7 +12,8 @@ pub type WorkerCount = Int where 1 <= it <= 1 << 56, "must be from 1 to 2^56"
 pub type Cluster {
   pub readonly dispatcher: Dispatcher,
   pub readonly collector: Collector,
-  workers: List<Worker>,
+  allowance: Allowance,
+  workers: Map<Size, Worker> = Map(),  // just those that an assignment has reached
 }
   claim @dispatcher.is_working()
 
@@ -25,7 +26,7 @@ pub type Cluster {
 
 // The collector's spaces and the workers' replies are about this map, and are right.
 pub spec fn Cluster.is_true_of(self, grid: Grid) -> Bool {
-  @collector.grid() == grid and every worker in @workers { worker.is_true_of(grid) }
+  @collector.grid() == grid and every _, worker in @workers { worker.is_true_of(grid) }
 }
 
 pub spec fn Cluster.backs(self, outbox: Outbox) -> Bool {
@@ -42,7 +43,7 @@ pub spec fn Cluster.carries_on_from(self, before: Cluster, outbox: Outbox) -> Bo
     }
 }
 
-// `interval` is the time between the dispatcher's follow-ups. The workers differ in speed.
+// `interval` is the time between the dispatcher's follow-ups.
 pub fn Cluster.start(
   grid: Grid,
   workers: WorkerCount,
@@ -59,7 +60,7 @@ pub fn Cluster.start(
   Cluster {
     dispatcher: Dispatcher.start(grid.whole(), workers, interval, edit outbox),
     collector: Collector.new(grid),
-    workers: List.filled_by(workers, number => Worker.new(allowance, 1 + number % max_slowness)),
+    allowance,
   }
 }
 
@@ -71,7 +72,10 @@ pub fn Cluster.deliver(edit self, message: Message, grid: Grid, edit outbox: Out
   claim @backs(outbox) and @carries_on_from(old self, outbox)
 
   match message {
-    :assign(job) => @workers[job.worker].on_assign(job, grid, edit outbox)
+    :assign(job) => {
+      edit worker = @workers.get_or_insert(job.worker, new_worker(job.worker, @allowance))
+      worker.on_assign(job, grid, edit outbox)
+    }
     :give_up(job, excess) => @dispatcher.on_give_up(job, excess, edit outbox)
     :labeled(_, summary) => @collector.on_labeled(summary.value, edit outbox)
     :counted(tile) => @dispatcher.on_counted(tile, edit outbox)
@@ -91,4 +95,9 @@ pub fn Cluster.ring(edit self, alarm: Alarm, edit outbox: Outbox) {
     :work_done(job) => @workers[job.worker].on_work_done(job, edit outbox)
     :follow_up(job) => @dispatcher.on_follow_up(job, edit outbox)
   }
+}
+
+// The workers differ in speed.
+fn new_worker(number: Size, allowance: Allowance) -> Worker {
+  Worker.new(allowance, 1 + number % max_slowness)
 }

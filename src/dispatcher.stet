@@ -2,6 +2,7 @@
 // nothing. It may act on stale news, which wastes work but can't spoil the collector's answer.
 import ./allowance { Excess }
 import ./protocol { Cause, Job, Outbox }
+import ./rota { Rota }
 import ./tiles { Cell, Tile }
 
 // How many intervals a job gets on a healthy network before it's given up for lost.
@@ -12,11 +13,11 @@ pub type Dispatcher {
   patience: F64 = least_patience,  // how many intervals a job that starts now will be given
   waiting: List<Tile>,             // the last is assigned first, which keeps the list short
   running: Map<Tile, Watch> = Map(),
-  idle: Deque<Size>,
+  idle: Rota,
   next_number: Size = 0,
 }
   claim every tile, watch in @running { watch.job.tile == tile }
-  claim @idle.size + @running.size >= 1
+  claim not (@idle.is_empty() and @running.is_empty())
 
 type Watch { job: Job, patience: F64, waited: F64 = 0.0 }
 
@@ -82,9 +83,7 @@ pub fn Dispatcher.start(
 
   claim only_assigns(old outbox, outbox)
 
-  var idle = Deque<Size>()
-  for worker in 0..workers { idle.push_back(worker) }
-  var dispatcher = Dispatcher { interval, waiting: [whole], idle }
+  var dispatcher = Dispatcher { interval, waiting: [whole], idle: Rota.new(workers) }
   dispatcher.assign_waiting(edit outbox)
   dispatcher
 }
@@ -197,7 +196,7 @@ fn Dispatcher.quarter(edit self, job: Job, cause: Cause, edit outbox: Outbox) {
 
 fn Dispatcher.release(edit self, job: Job) {
   @running.swap_remove(job.tile)
-  @idle.push_back(job.worker)
+  @idle.push(job.worker)
 }
 
 fn Dispatcher.assign_waiting(edit self, edit outbox: Outbox) {
@@ -206,7 +205,7 @@ fn Dispatcher.assign_waiting(edit self, edit outbox: Outbox) {
   claim @is_working()
 
   while not @idle.is_empty() and @waiting.pop() is some(tile) {
-    worker = @idle.pop_front() else panic("a worker is idle")
+    worker = @idle.pop() else panic("a worker is idle")
     job = Job { number: @next_number, worker, tile }
     @next_number += 1
     @running[tile] = Watch { job, patience: @patience }
