@@ -83,3 +83,12 @@ test "patience falls again as tiles are counted" {
 
   expect dispatcher.wait_out(quarter_job(4, 0, 3)) == 4
 }
+
+test "a late parent that counts shortens patience once, however many jobs it calls off" {
+  var dispatcher = started(map, 20)
+  _ = dispatcher.wait_out(first_job)
+  _ = dispatcher.wait_out(quarter_job(1, 1, 0))
+  expect dispatcher.patience == 12.0
+  _ = outbox_of(outbox => dispatcher.on_counted(map.quarters()[0], edit outbox))
+  expect dispatcher.patience == 11.25
+}
