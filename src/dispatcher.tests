@@ -92,3 +92,61 @@ test "a late parent that counts shortens patience once, however many jobs it cal
   _ = outbox_of(outbox => dispatcher.on_counted(map.quarters()[0], edit outbox))
   expect dispatcher.patience == 11.25
 }
+
+// Each step is news of one of the jobs so far, which may be long over.
+type News = given_up | silent | counted
+data Step { news: News, pick: u8 }
+type FewWorkers = Int where 1 <= it <= 9
+
+// What README.md and NOTES.md say of the dispatcher. `given` has the patience for each job.
+type Model { unsettled: List<Tile> = [map], patience: F64 = 3.0, given: List<F64> = [3.0] }
+
+fn Model.hear(edit self, news: News, job: Job, jobs: [Job]) {
+  if news == :counted {
+    if not @unsettled.any(tile => job.tile.encloses(tile)) { return }
+    @unsettled.retain(tile => not job.tile.encloses(tile))
+    @patience = max(@patience * 15.0 / 16.0, 3.0)
+  } else if @is_running(job, jobs) {
+    @unsettled.retain(tile => tile != job.tile)
+    @unsettled.append(job.tile.quarters())
+    if news == :silent { @patience = max(@patience, 2.0 * @given[job.number]) }
+  }
+}
+
+fn Model.is_running(self, job: Job, jobs: [Job]) -> Bool {
+  @unsettled.has(job.tile) and not jobs[job.number + 1..].any(later => later.tile == job.tile)
+}
+
+fn jobs_in(outbox: Outbox) -> List<Job> {
+  outbox.decisions.filter_map(decision => if decision is :assigned(job) { job } else { none })
+}
+
+test "whatever the news, patience follows its rule and no worker is idle while a tile waits" (
+  workers: FewWorkers,
+  steps: List<Step>,
+) {
+  var outbox = Outbox {}, model = Model {}
+  var dispatcher = Dispatcher.start(map, workers, 1s, edit outbox)
+  var jobs = jobs_in(outbox)
+  for step in steps {
+    job = jobs[Int(step.pick) % jobs.size]
+    outbox = Outbox {}
+    match step.news {
+      :given_up => dispatcher.on_give_up(job, :memory, edit outbox)
+      :counted => dispatcher.on_counted(job.tile, edit outbox)
+      :silent => for _ in 0..(model.given[job.number].ceil().to_int() else panic("it's finite")) {
+        dispatcher.on_follow_up(job, edit outbox)
+      }
+    }
+
+    model.hear(step.news, job, jobs)
+    expect jobs_in(outbox).all(new => model.unsettled.has(new.tile))
+    jobs.append(jobs_in(outbox))
+    model.given.grow_to(jobs.size, model.patience)
+
+    busy = jobs.filter(it => model.is_running(it, jobs)).map(it => it.worker)
+    expect busy.size == min(workers, model.unsettled.size) and Set.of(busy).size == busy.size
+    expect dispatcher.patience == model.patience
+    expect dispatcher.is_finished() == model.unsettled.is_empty()
+  }
+}
