@@ -142,6 +142,7 @@ pub fn Dispatcher.on_counted(edit self, counted: Tile, edit outbox: Outbox) {
   claim @has_sent_new_jobs(old self, outbox) and only_assigns(old outbox, outbox)
   claim if (old self).is_working() { @is_working() }
 
+  in_hand = @waiting.size + @running.size
   @waiting.retain(tile => not counted.encloses(tile))
   var settled = List<Job>()
   for tile, watch in @running {
@@ -166,8 +167,10 @@ pub fn Dispatcher.on_counted(edit self, counted: Tile, edit outbox: Outbox) {
     }
 
     @release(job)
+  }
 
-    // Patience falls far more slowly than it rises, so that few jobs run out of it.
+  // Patience falls far more slowly than it rises, so that few jobs run out of it.
+  if @waiting.size + @running.size < in_hand {
     @patience = max(@patience * 15.0 / 16.0, least_patience)
   }
 
