@@ -17,3 +17,8 @@ test "$tiles" -lt 2000
 # The worst loss that's allowed still finishes.
 "$PROGRAM" city --width 96 --height 64 | "$PROGRAM" measure --loss 99 > out
 grep -q "of the map's 6144 cells" out
+
+# Hundreds of thousands of jobs can run at once. This takes a few seconds.
+"$PROGRAM" city --width 1536 --height 1024 > city.txt
+timeout 60 "$PROGRAM" measure city.txt --memory 33 --workers 300000 > out
+grep -q "of the map's 1572864 cells" out
