@@ -3,28 +3,33 @@
 import ./allowance { Excess }
 import ./protocol { Cause, Job, Outbox }
 import ./rota { Rota }
+import ./tile_set { TileSet }
 import ./tiles { Cell, Tile }
 
 // How many intervals a job gets on a healthy network before it's given up for lost.
 const least_patience = 3.0
 
+// A tile that's called off stays in `waiting`, and is passed over when its turn comes.
 pub type Dispatcher {
   interval: Duration,              // between follow-ups of a job
   patience: F64 = least_patience,  // how many intervals a job that starts now will be given
+  in_hand: TileSet,                // the tiles that are waiting for a worker, or have one
   waiting: List<Tile>,             // the last is assigned first, which keeps the list short
   running: Map<Tile, Watch> = Map(),
   idle: Rota,
   next_number: Size = 0,
 }
-  claim every tile, watch in @running { watch.job.tile == tile }
+  claim every tile, watch in @running { watch.job.tile == tile and @in_hand.has(tile) }
+  claim every tile: Tile {
+    if @in_hand.has(tile) { @waiting.has(tile) or @running.has(tile) }
+  }
   claim not (@idle.is_empty() and @running.is_empty())
 
 type Watch { job: Job, patience: F64, waited: F64 = 0.0 }
 
 pub spec fn Dispatcher.runs(self, job: Job) -> Bool { @running.get(job.tile)?.job == job }
 
-// Whether the tile is waiting for a worker, or has one.
-pub spec fn Dispatcher.has(self, tile: Tile) -> Bool { @waiting.has(tile) or @running.has(tile) }
+pub spec fn Dispatcher.has(self, tile: Tile) -> Bool { @in_hand.has(tile) }
 
 pub spec fn Dispatcher.has_cell(self, cell: Cell) -> Bool {
   any tile: Tile { @has(tile) and tile.holds(cell) }
@@ -51,13 +56,10 @@ pub spec fn only_assigns(before: Outbox, after: Outbox) -> Bool {
     and every message in after.messages { before.messages.has(message) or message is :assign(_) }
 }
 
-// The tile's quarters have taken its place, and no other tile has come or gone. A tile is never
-// both running and waiting, but that isn't proved, so this allows for it.
+// The tile's quarters have taken its place, and no other tile has come or gone.
 spec fn Dispatcher.has_quartered(self, before: Dispatcher, whole: Tile) -> Bool {
   every tile: Tile {
-    @has(tile)
-      == (whole.quarters().has(tile)
-        or (before.has(tile) and (tile != whole or before.waiting.has(tile))))
+    @has(tile) == (whole.quarters().has(tile) or (before.has(tile) and tile != whole))
   }
 }
 
@@ -83,12 +85,14 @@ pub fn Dispatcher.start(
 
   claim only_assigns(old outbox, outbox)
 
-  var dispatcher = Dispatcher { interval, waiting: [whole], idle: Rota.new(workers) }
+  var in_hand = TileSet.new()
+  in_hand.add(whole)
+  var dispatcher = Dispatcher { interval, in_hand, waiting: [whole], idle: Rota.new(workers) }
   dispatcher.assign_waiting(edit outbox)
   dispatcher
 }
 
-pub fn Dispatcher.is_finished(self) -> Bool { @waiting.is_empty() and @running.is_empty() }
+pub fn Dispatcher.is_finished(self) -> Bool { @in_hand.is_empty() }
 
 pub fn Dispatcher.on_give_up(edit self, job: Job, excess: Excess, edit outbox: Outbox) {
   claim if (old self).runs(job) {
@@ -142,37 +146,17 @@ pub fn Dispatcher.on_counted(edit self, counted: Tile, edit outbox: Outbox) {
   claim @has_sent_new_jobs(old self, outbox) and only_assigns(old outbox, outbox)
   claim if (old self).is_working() { @is_working() }
 
-  in_hand = @waiting.size + @running.size
-  @waiting.retain(tile => not counted.encloses(tile))
-  var settled = List<Job>()
-  for tile, watch in @running {
-    if counted.encloses(tile) { settled.push(watch.job) }
-  }
-
-  prove every job in settled { counted.encloses(job.tile) }
-  prove every tile, watch in @running {
-    if counted.encloses(tile) { settled.has(watch.job) }
-  }
-
-  spec kept = @waiting
-  for at, job in settled {
-    invariant @waiting == kept
-    invariant every tile: Tile {
-      @running.get(tile)?.job
-        == if (any done in 0..at { settled[done].tile == tile }) {
-          none
-        } else {
-          (old @running).get(tile)?.job
-        }
+  settled = @in_hand.inside(counted)
+  for at, tile in settled {
+    invariant every other: Tile {
+      @has(other) == ((old self).has(other) and not settled[..at].has(other))
     }
 
-    @release(job)
+    @release(tile)
   }
 
   // Patience falls far more slowly than it rises, so that few jobs run out of it.
-  if @waiting.size + @running.size < in_hand {
-    @patience = max(@patience * 15.0 / 16.0, least_patience)
-  }
+  if not settled.is_empty() { @patience = max(@patience * 15.0 / 16.0, least_patience) }
 
   @assign_waiting(edit outbox)
 }
@@ -190,16 +174,18 @@ fn Dispatcher.quarter(edit self, job: Job, cause: Cause, edit outbox: Outbox) {
   claim @has_sent_new_jobs(old self, outbox) and only_assigns(old outbox, outbox)
   claim if (old self).is_working() { @is_working() }
 
-  @release(job)
+  @release(job.tile)
   quarters = job.tile.quarters()
   if quarters.size > 1 { outbox.record(:quartered(job.tile, cause)) }
+  for quarter in quarters { @in_hand.add(quarter) }
   @waiting.append(quarters.reversed())
   @assign_waiting(edit outbox)
 }
 
-fn Dispatcher.release(edit self, job: Job) {
-  @running.swap_remove(job.tile)
-  @idle.push(job.worker)
+// Lets go of a tile, and of its worker if it has one.
+fn Dispatcher.release(edit self, tile: Tile) {
+  @in_hand.remove(tile)
+  if @running.swap_remove(tile) is some(watch) { @idle.push(watch.job.worker) }
 }
 
 fn Dispatcher.assign_waiting(edit self, edit outbox: Outbox) {
@@ -208,6 +194,7 @@ fn Dispatcher.assign_waiting(edit self, edit outbox: Outbox) {
   claim @is_working()
 
   while not @idle.is_empty() and @waiting.pop() is some(tile) {
+    if not @in_hand.has(tile) { continue }
     worker = @idle.pop() else panic("a worker is idle")
     job = Job { number: @next_number, worker, tile }
     @next_number += 1

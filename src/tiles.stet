@@ -9,6 +9,8 @@ pub Cell is Ordered
 pub data Tile { top: Size, left: Size, bottom: Size, right: Size }
   where top < bottom and left < right
 
+pub Tile is Ordered
+
 pub fn Tile.width(self) -> Size { @right - @left }
 pub fn Tile.height(self) -> Size { @bottom - @top }
 pub fn Tile.area(self) -> Int { @width() * @height() }

@@ -5,8 +5,8 @@ import re
 import resource
 import subprocess
 
-# A larger agenda and more cache misses account for a factor of 2 or 3.
-MOST_SLOWDOWN = 10
+# The larger tables cost a factor of 3 to 5. Looking through every job would cost 20 to 50.
+MOST_SLOWDOWN = 15
 
 
 def cpu_per_message(text, options):
