@@ -13,3 +13,24 @@ test "a space has one shade, one at its corner has another, and the tiles are ou
   expect svg.contains(`d="M0 0h2v2h-2zM2 0h1v2h-1z"`)
   expect svg.contains(`width="1536" height="1024"`) and svg.contains("2 green spaces in 2 tiles")
 }
+
+// Reads the color of each cell back from the map's picture.
+fn colors_drawn(grid: Grid) -> Map<Cell, Text> {
+  var colors = Map<Cell, Text>()
+  svg = draw(grid, single_machine.measure(grid), [grid.whole()])
+  for line in svg.text().lines() {
+    ["<path fill=", color, _, path, _] = line.split('\'').list() else continue
+    for drawn in path[1..].split('M') {
+      [left, row, width, ..] =
+        drawn.split_in(ascii_set(" hv")).filter_map(part => part.to_int()) else panic("a rectangle")
+      for column in left..left + width { colors[Cell { row, column }] = color }
+    }
+  }
+
+  colors
+}
+
+test "the eighth space doesn't get the shade of the first, whose corner it touches" {
+  colors = colors_drawn(grid_of("p.p.p.p.p.p.p\n.p..........."))
+  expect colors.get(Cell { row: 0, column: 0 }) != colors.get(Cell { row: 1, column: 1 })
+}
