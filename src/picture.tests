@@ -1,4 +1,4 @@
-import ./samples { grid_of }
+import ./samples { Speckled, cells_of, grid_of, grid_where }
 
 test "a space has one shade, one at its corner has another, and the tiles are outlined" {
   grid = grid_of("pw~\n##p")
@@ -33,4 +33,29 @@ fn colors_drawn(grid: Grid) -> Map<Cell, Text> {
 test "the eighth space doesn't get the shade of the first, whose corner it touches" {
   colors = colors_drawn(grid_of("p.p.p.p.p.p.p\n.p..........."))
   expect colors.get(Cell { row: 0, column: 0 }) != colors.get(Cell { row: 1, column: 1 })
+}
+
+test "cells that touch, even at a corner, share a shade just when they're in one space" (
+  map: Speckled,
+) {
+  // A checkerboard with some squares filled in has large spaces that touch many others.
+  speckled = map.grid()
+  cells = cells_of(speckled.whole())
+  is_checkered = each(false, true)
+  grid = grid_where(map.width, map.height, index => {
+    cell = cells[index]
+    speckled.at(cell).is_green or (is_checkered and (cell.row + cell.column) % 2 == 0)
+  })
+
+  answer = single_machine.measure(grid)
+  colors = colors_drawn(grid)
+  expect colors.size == cells.size
+  for a in cells.filter(cell => grid.at(cell).is_green) {
+    for b in cells.filter(
+      cell => (cell.row - a.row).abs() <= 1 and (cell.column - a.column).abs() <= 1
+    ) {
+      expect (colors.get(a) == colors.get(b))
+        == (answer.label_at(grid, a) == answer.label_at(grid, b))
+    }
+  }
 }
