@@ -1,12 +1,12 @@
 // Draws the map as an SVG, with each green space in one shade and the patchwork on top.
 import markup
 import ./land { Grid, Use }
+import ./shades
 import ./single_machine { Answer }
 import ./tiles { Cell, Tile }
 
 const longest_side_in_pixels = 1536
 
-// Spaces take these in turn, so those that start near each other differ.
 const greens: List<Text> = [
   "#2e7d4f", "#8cc152", "#1b9e8a", "#5a8f29", "#c0cf3e", "#4fbf73", "#145a3c",
 ]
@@ -39,13 +39,14 @@ pub fn draw(grid: Grid, answer: Answer, tiles: [Tile]) -> Html {
 
 // Each run of one color in a row is a rectangle in that color's path.
 fn paths_by_color(grid: Grid, answer: Answer) -> Map<Text, Text> {
+  chosen = shades.choose(grid, answer, greens.size)
   var paths = Map<Text, Text>()
   for row in 0..grid.height {
     var column = 0
     while column < grid.width {
       left = column
-      color = color_at(grid, answer, Cell { row, column })
-      while column < grid.width and color_at(grid, answer, Cell { row, column }) == color {
+      color = color_at(grid, answer, chosen, Cell { row, column })
+      while column < grid.width and color_at(grid, answer, chosen, Cell { row, column }) == color {
         column += 1
       }
 
@@ -57,8 +58,8 @@ fn paths_by_color(grid: Grid, answer: Answer) -> Map<Text, Text> {
   paths
 }
 
-fn color_at(grid: Grid, answer: Answer, cell: Cell) -> Str {
-  if answer.label_at(grid, cell) is some(label) { return greens[label % greens.size] }
+fn color_at(grid: Grid, answer: Answer, chosen: [Size], cell: Cell) -> Str {
+  if answer.label_at(grid, cell) is some(label) { return greens[chosen[label]] }
   ground_color(grid.at(cell)) else panic("every green cell has a label")
 }
 
