@@ -86,6 +86,9 @@ fn Measure.would_replace_map(self, text: [u8]) -> Bool {
 }
 
 fn measure(options: Measure) -> u8 {
+  // A print ends the program if its reader has gone, so only a trace may come before the picture.
+  claim before Console.print(_) { options.trace or options.picture is none or io.save called }
+
   grid = options.read_map() catch e {
     return match e {
       PictureIsMap(_) => cli.report(cli.invalid("map-tiles", "--picture names the map"))
