@@ -33,3 +33,6 @@
 - Spaces of equal area, and the tiles, are listed in reading order.
 - `--picture` replaces its file, but is refused if that file holds the map being measured, even one
   that was piped in.
+- The picture is saved before the report is printed, so `| head` doesn't lose it. But a pipe that
+  closes during `--trace` ends the survey there. The report is printed even if the save fails.
+- In the picture, two spaces that touch at a corner have different shades.

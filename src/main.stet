@@ -1,6 +1,7 @@
 // The command that drives the simulation. No other module uses a port.
 import cli
 import io
+import markup
 import ./allowance { Allowance, Memory, Time }
 import ./audit
 import ./city { City }
@@ -104,12 +105,18 @@ fn measure(options: Measure) -> u8 {
   })
 
   answer = single_machine.measure(grid)
-  Console.print(audited_report(grid, answer, outcome, tally))
-  if options.picture is some(out) {
-    svg = picture.draw(grid, answer, outcome.findings.tiles)
-    io.save(out.path(), svg.text()) catch e { return io.report(3, "map-tiles: {e}") }
+  text = audited_report(grid, answer, outcome, tally)
+  exit_code = match options.picture {
+    some(out) => save_picture(out.path(), picture.draw(grid, answer, outcome.findings.tiles))
+    none => 0
   }
 
+  Console.print(text)
+  exit_code
+}
+
+fn save_picture(path: Path, svg: Html) -> u8 {
+  io.save(path, svg.text()) catch e { return io.report(3, "map-tiles: {e}") }
   0
 }
 

@@ -147,7 +147,8 @@ test "saves a picture, but never over the map" with scenarios {
   with_tool(() => {
     expect run_command("measure park --picture park.svg").exit_code == 0
     expect read_file("park.svg") is some(svg) and svg.starts_with("<svg")
-    expect run_command("measure park --picture nowhere/park.svg").exit_code == 3
+    unsaved = run_command("measure park --picture nowhere/park.svg")
+    expect unsaved.exit_code == 3 and unsaved.stdout == run_command("measure park").stdout
     expect run_command("measure park --picture ./park")
       == refusal("--picture names the map (see --help)")
     expect read_file("park") == park
