@@ -71,6 +71,11 @@ pub fn Cluster.deliver(edit self, message: Message, grid: Grid, edit outbox: Out
   claim @is_true_of(grid) and outbox.is_true_of(grid)
   claim @backs(outbox) and @carries_on_from(old self, outbox)
 
+  // When word arrives that a running job was given up, its tile is quartered.
+  claim if message is :give_up(job, _) and (old @dispatcher).runs(job) {
+    @dispatcher.has_quartered(old @dispatcher, job.tile)
+  }
+
   match message {
     :assign(job) => {
       edit worker = @workers.get_or_insert(job.worker, new_worker(job.worker, @allowance))

@@ -57,7 +57,7 @@ pub spec fn only_assigns(before: Outbox, after: Outbox) -> Bool {
 }
 
 // The tile's quarters have taken its place, and no other tile has come or gone.
-spec fn Dispatcher.has_quartered(self, before: Dispatcher, whole: Tile) -> Bool {
+pub spec fn Dispatcher.has_quartered(self, before: Dispatcher, whole: Tile) -> Bool {
   every tile: Tile {
     @has(tile) == (whole.quarters().has(tile) or (before.has(tile) and tile != whole))
   }

@@ -6,6 +6,7 @@ import ./land { Grid }
 import ./protocol { Alarm, Job, Message, Outbox }
 
 pub type Worker { allowance: Allowance, slowness: Slowness, task: Task? = none }
+  claim every method { @allowance == old @allowance and @slowness == old @slowness }
 
 // The simulation works out the reply at once, and holds it back for as long as the work would take.
 type Task { job: Job, reply: Message, is_done: Bool }
