@@ -105,6 +105,21 @@ test "each fault's option causes that fault alone" with scenarios {
   })
 }
 
+test "the allowance is just what the options say, above the defaults too" with scenarios {
+  // This map has 40,000 cells and 200 strips.
+  map = ("p".repeat(200) + "\n").repeat(200)
+  with_tool(() => {
+    for (allowance, quartered) in [
+      ("--memory 46400 --time 44000us", "0 for memory, 0 for time"),
+      ("--memory 46399 --time 44000us", "1 for memory, 0 for time"),
+      ("--memory 46400 --time 43999us", "0 for memory, 1 for time"),
+    ] {
+      expect run_command("measure --workers 1 {allowance} {perfect}", input: map).stdout
+        .contains("quartered: {quartered}")
+    }
+  })
+}
+
 test "a map with no green has no spaces" with scenarios {
   with_tool(() => {
     expect run_command("measure", input: "#.\n").stdout

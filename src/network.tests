@@ -21,6 +21,18 @@ test "about the asked share of messages is lost or repeated, and the totals say 
   expect network.traffic == Traffic { sent: 1000, lost, repeated }
 }
 
+test "a route is stalled for about the asked share of the time" {
+  stalls = each(5, 30, 70)
+  var network = Network.new(Faults { ..perfect, stalls }, 1)
+  sent = List.filled_by(10_000, count => start.after(500ms * count))
+  var held = 0
+  for now in sent {
+    if network.carry(to_collector, now) != [now] { held += 1 }
+  }
+
+  expect (held - 100 * stalls).abs() < 250 and network.traffic.stalled == held
+}
+
 test "delays stay within their limit, and reorder messages" {
   var network = Network.new(Faults { ..perfect, delay: 10ms }, 1)
   arrivals = List.filled_by(100, count => network.carry(to_collector, start.after(1ms * count))[0])
