@@ -7,6 +7,11 @@
 - **Is a tile that nobody hears about over its time allowance?** The dispatcher can't tell a slow
   worker from a stalled network, so it quarters that tile too. That's where late results come from.
 - **Can nodes crash?** The spec names only a faulty network, so they don't.
+- **How quick must a survey be when nearly every message is lost?** Only assignments are resent, so
+  a tile is settled when three messages in a row get through. At 99% loss that's about a million
+  messages a tile, and more workers make more tiles: a 48 by 32 map takes 4 seconds with 8 workers,
+  and over a minute with 1,000. If each node resent its own messages it would take far fewer, but
+  they'd need acknowledgments.
 
 ## Rules that must always hold
 1. The accepted tiles cover every cell of the map exactly once. A tile and its quarters never both
@@ -29,7 +34,8 @@
 - Workers read their tiles straight from the map. Only assignments and answers cross the network.
 - The run goes on until no message is under way, so the summary includes results that were dropped
   after the last tile was accepted.
-- A tile that's over both allowances is reported under the one that ran out first.
+- A tile that's over both allowances is reported under the one that ran out first. A worker takes
+  the memory for a whole row's cells, or for a run of green, before it spends any time on them.
 - Spaces of equal area, and the tiles, are listed in reading order.
 - `--picture` replaces its file, but is refused if that file holds the map being measured, even one
   that was piped in.

@@ -37,8 +37,9 @@ listed at its first cell in reading order, counting from 0 at the top left.
     messages: 18 sent, 2 lost, 0 repeated, 0 stalled
     areas and connections match a single machine's
 
-It exits with 2 for a bad map or option, and 3 if the picture can't be saved. A map of 100 million
-cells takes about 5 seconds and 1 GB.
+It exits with 2 for a bad map or option, and 3 if the picture can't be saved. A city of 100 million
+cells takes about 5 seconds and 1 GB. Each green space adds about 270 bytes, so a checkerboard of 4
+million cells takes 570 MB.
 
 ## The nodes
 - The **dispatcher** (src/dispatcher.stet) starts with the whole map as one tile. It resends each
@@ -88,10 +89,12 @@ themselves only tested.
   accepts a tile if none of its cells is covered, and that silence leads to quartering.
 - That each worker is given the allowance and the speed described above, and so that no tile counts
   in a whole survey if it was too much for the worker that had it.
+- That no worker is left idle while a tile waits, and how long the dispatcher waits for an answer.
+- That idle workers take no memory, and that many busy ones slow the simulation by a small factor.
 - That a seed repeats its run. The compiler does check that the simulation uses no clock and no
   outside randomness.
 - Reading the map and the options, the network's fault rates, the order and wording of the report,
-  the trace, the picture and the made-up cities.
+  the trace, the picture, that the picture never replaces the map, and the made-up cities.
 
 The tests include an adversary that delivers, repeats and loses messages and rings alarms in any
 order.
