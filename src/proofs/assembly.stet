@@ -39,19 +39,12 @@ proof fn adding_keeps_measure(
 
   claim are_measured(region, after, pieces + [piece])
 
-  cells = region.grid.all_cells()
   home.connects_itself(piece.first)
   prove every cell: Cell {
     if home.connects(piece.first, cell) { region.connects(piece.first, cell) }
   } by {
     region.connects_in_part(home.tile, piece.first, cell)
   }
-
-  count_same(
-    cells,
-    cell => home.connects(piece.first, cell),
-    cell => after.get(cell) == pieces.size,
-  )
 }
 
 proof fn root_connects(assembly: Assembly, cell: Cell, piece: Int) {
@@ -167,6 +160,7 @@ proof fn shapes_are_spaces(assembly: Assembly, joined: Joined) {
       if assembly.has_joined(a, b) { region.connects(a, b) }
     }
   } by {
+    // The walk from one cell to the other goes by way of their root.
     root = pieces[assembly.joiner.root(owners[a])].first
     root_connects(assembly, a, owners[a])
     region.connects_back(root, a)
@@ -181,11 +175,6 @@ proof fn shapes_are_spaces(assembly: Assembly, joined: Joined) {
 
   prove every label, shape in shapes { region.has_space(shape) } by {
     area_counts_cells(region, owners, pieces, labels, label)
-    count_same(
-      region.grid.all_cells(),
-      cell => label_of(owners, labels, cell) == label,
-      cell => region.connects(shape.first, cell),
-    )
   }
 
   prove every cell: Cell {

@@ -139,8 +139,6 @@ proof fn contacts_meet_neighbors(
   }
 
   claim are_ready(after, loose, summary.contacts, pieces)
-
-  after.owners_are_pieces()
 }
 
 proof fn stays_stitched(
