@@ -1,17 +1,9 @@
 # Notes
 
 ## Open questions about the spec
-- **May a late result for a quartered tile still count?** The spec only says that a tile and its
-  quarters never both count. Here the first to reach the collector wins: a late result counts if no
-  part of its tile has been accepted yet, and its quarters are then dropped.
-- **Is a tile that nobody hears about over its time allowance?** The dispatcher can't tell a slow
-  worker from a stalled network, so it quarters that tile too. That's where late results come from.
-- **Can nodes crash?** The spec names only a faulty network, so they don't.
-- **How quick must a survey be when nearly every message is lost?** Only assignments are resent, so
-  a tile is settled when three messages in a row get through. At 99% loss that's about a million
-  messages a tile, and more workers make more tiles: a 48 by 32 map takes 4 seconds with 8 workers,
-  and over a minute with 1,000. If each node resent its own messages it would take far fewer, but
-  they'd need acknowledgments.
+- **Are a length's 20 decimal places counted before or after its exponent?** Here they're counted as
+  written, before it. So `-5.6843418860808015e-14` is read exactly, and a 21st digit after the point
+  is refused even if it's 0.
 
 ## Rules that must always hold
 1. The accepted tiles cover every cell of the map exactly once. A tile and its quarters never both
@@ -23,8 +15,18 @@
 5. The survey finishes, however the network loses, repeats, delays or reorders messages, so long as
    some get through.
 6. The same map, options and seed give the same run.
+7. Each listed number labels exactly its own space's cells, whose count and edges are the table's.
+8. A raster's table, CSV and labels never depend on the workers, allowances, faults or seed.
+9. A raster has the same trace and patchwork as a symbol map with the same green cells, whatever the
+   least area.
+10. A no-data cell is never green.
+11. No output replaces the map or another output, and a refusal prints no report and saves nothing.
 
 ## Other rules that a user would notice
+- A late result for a quartered tile counts if no part of that tile has been accepted yet, and its
+  quarters are then dropped.
+- A tile that nobody hears about is quartered too. Nodes don't crash.
+- Only assignments are resent, so heavy loss is slow: about a million messages a tile at 99%.
 - With an odd side, the top or left quarters get the extra row or column. A tile that's one cell wide
   or high is halved, and a single cell is assigned again as it is.
 - An allowance too small for one cell (33 bytes, 84us) is refused, and so is a loss of 100%, since
@@ -37,8 +39,19 @@
 - A tile that's over both allowances is reported under the one that ran out first. A worker takes
   the memory for a whole row's cells, or for a run of green, before it spends any time on them.
 - Spaces of equal area, and the tiles, are listed in reading order.
-- `--picture` replaces its file, but is refused if that file holds the map being measured, even one
-  that was piped in.
-- The picture is saved before the report is printed, so `| head` doesn't lose it. But a pipe that
-  closes during `--trace` ends the survey there. The report is printed even if the save fails.
-- In the picture, two spaces that touch at a corner have different shades.
+- `--picture`, `--csv` and `--labels` replace their files, but are refused if that file holds the map
+  being measured, even one that was piped in. Two of them that lead to one file are refused, however
+  they spell it.
+- The files are saved before the report is printed, so `| head` doesn't lose them. But a pipe that
+  closes during `--trace` ends the survey there. If a save fails, the other files are still saved and
+  the report is still printed.
+- In the picture, two spaces that touch at a corner have different shades. A raster's other classes,
+  and its spaces that are too small to list, all have one ground color.
+- A raster's header may have blank lines. The labels copy its first five other lines as they're
+  written. Lines in the labels and the CSV end with LF.
+- `ncols`, `nrows` and classes are plain digits, so `1.0`, `1e3` and `+1` are refused. `--green` takes
+  no spaces, and its classes have up to ten digits too.
+- A cell size of 0 or less is refused in the same words as one that looks like degrees.
+- A coordinate that rounds to zero is printed as `0.00`, with no sign.
+- `--min-area` goes up to about 9e16, which is far more than the Earth's surface. A symbol map refuses
+  it even if it's 0.
