@@ -18,7 +18,8 @@ pub fn City.new(width: Side, height: Side, seed: Int) -> City {
 pub fn City.line(self, row: Size) -> Text {
   var line = "", rng = random.stream(@seed, row)
   for column in 0..@width {
-    line.push_char(Char(@use_at(row, column, rng.float32_pair().0).symbol))
+    use = @use_at(row, column, rng.float32_pair().0)
+    line.push_char(Char(use.symbol else panic("a city's uses have symbols")))
   }
 
   line

@@ -12,6 +12,6 @@ test "any city reads back as a map of its size" (width: SmallSide, height: Small
 
 test "a city has every land use, and depends only on its seed" {
   text = text_of(300, 200, 1)
-  expect Use.all.all(it => text.bytes.has(it.symbol))
+  expect Use.all.filter_map(it => it.symbol).all(symbol => text.bytes.has(symbol))
   expect text == text_of(300, 200, 1) and text != text_of(300, 200, 2)
 }

@@ -1,18 +1,28 @@
 // The land-use grid, and the text that it's read from.
 import ./tiles { Cell, Tile }
 
-pub table Use | symbol: u8 | is_green: Bool {
-  park        | 'p'        | true
-  woods       | 'w'        | true
-  building    | '#'        | false
-  street      | '.'        | false
-  water       | '~'        | false
+// The last three are a raster's. All that's kept of its classes is whether they're green.
+pub table Use | symbol: u8? | is_green: Bool {
+  park        | 'p'         | true
+  woods       | 'w'         | true
+  building    | '#'         | false
+  street      | '.'         | false
+  water       | '~'         | false
+  green_class | none        | true
+  other_class | none        | false
+  no_data     | none        | false
 }
 
 pub type Side = Int where 1 <= it <= 1 << 56, "must be from 1 to 2^56"
 
 // `cells` is in reading order.
 pub type Grid { pub readonly width: Side, pub readonly height: Side, cells: List<Use> }
+
+pub fn Grid.new(width: Side, height: Side, take cells: List<Use>) -> Grid {
+  require cells.size == width * height
+
+  Grid { width, height, cells }
+}
 
 pub fn Grid.whole(self) -> Tile { Tile { top: 0, left: 0, bottom: @height, right: @width } }
 
@@ -29,7 +39,7 @@ pub fn Grid.at(self, cell: Cell) -> Use {
   @cells[@index(cell)]
 }
 
-// Whether the cell is on the map, and is a park or woods.
+// Whether the cell is on the map, and is a park, woods or of a green class.
 pub spec fn Grid.is_green(self, cell: Cell) -> Bool {
   opaque
 
@@ -37,7 +47,7 @@ pub spec fn Grid.is_green(self, cell: Cell) -> Bool {
 
   cell.row < @height
     and cell.column < @width
-    and @cells.get(cell.row * @width + cell.column) is some(:park | :woods)
+    and @cells.get(cell.row * @width + cell.column) is some(:park | :woods | :green_class)
 }
 
 // Lists every cell of the map, for claims to count over.

@@ -6,7 +6,7 @@ test "reads each land use, in rows" {
   expect grid.whole() == Tile { top: 0, left: 0, bottom: 2, right: 3 }
 }
 
-expect Use.all.filter(it => it.is_green) == [:park, :woods]
+expect Use.all.filter(it => it.is_green) == [:park, :woods, :green_class]
 expect parse(each("p.\r\n.p\r\n", "p.\n.p")) == parse("p.\n.p\n")
 
 expect parse(each("", "\n", "\npp")) fails :empty

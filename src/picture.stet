@@ -12,10 +12,10 @@ const greens: List<Text> = [
 ]
 
 table ground_color(use: Use) -> Str? {
-  :park or :woods => none
-  :building       => "#ddd5c8"
-  :street         => "#faf8f3"
-  :water          => "#9cc7e8"
+  :park or :woods or :green_class or :no_data => none
+  :building or :other_class                   => "#ddd5c8"
+  :street                                     => "#faf8f3"
+  :water                                      => "#9cc7e8"
 }
 
 // The collector doesn't know single cells, so `answer` says which space each is in.

@@ -2,9 +2,11 @@
 import random
 import ./allowance { Allowance, Meter }
 import ./audit
+import ./classes { GreenList }
 import ./collector { Findings }
 import ./labeling { Summary }
 import ./land { Grid }
+import ./raster { Raster }
 import ./single_machine
 import ./tiles { Cell, Tile }
 
@@ -34,6 +36,11 @@ pub fn grid_where(width: Size, height: Size, is_green: fn(Size) -> Bool) -> Grid
 
 pub fn grid_of(text: Str) -> Grid {
   land.parse(text) catch e { panic("a bad sample: {e}") }
+}
+
+pub fn raster_of(text: Str, green: Str) -> Raster {
+  list = GreenList.read(green) else panic("a bad list")
+  raster.parse(text, list) catch e { panic("a bad sample: {e}") }
 }
 
 pub fn summary_of(grid: Grid, tile: Tile) -> Summary {
