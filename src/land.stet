@@ -39,6 +39,8 @@ pub fn Grid.at(self, cell: Cell) -> Use {
   @cells[@index(cell)]
 }
 
+pub fn Grid.count(self, use: Use) -> Size { @cells.count(it => it == use) }
+
 // Whether the cell is on the map, and is a park, woods or of a green class.
 pub spec fn Grid.is_green(self, cell: Cell) -> Bool {
   opaque

@@ -43,6 +43,32 @@ pub fn raster_of(text: Str, green: Str) -> Raster {
   raster.parse(text, list) catch e { panic("a bad sample: {e}") }
 }
 
+// Writes out a drawing of `p` for green, `.` for other land and `?` for no data, as a raster of
+// 10-meter cells whose green class is 1.
+pub fn raster_text(drawing: Str) -> Text {
+  rows = drawing.lines()
+  "ncols {rows[0].size}\nnrows {rows.size}\nxllcorner 0\nyllcorner 0\ncellsize 10\nNODATA_value 9\n"
+    + drawing.replace("p", "1 ").replace(".", "2 ").replace("?", "9 ")
+}
+
+pub fn drawn_raster(drawing: Str) -> Raster { raster_of(raster_text(drawing), "1") }
+
+// A speckled map in which some of the cells that aren't green have no data.
+pub data Patchy { speckled: Speckled, no_data: Tenths }
+
+pub fn Patchy.drawing(self) -> Text {
+  grid = @speckled.grid()
+  var rng = random.stream(@speckled.seed, 1), drawing = ""
+  for cell in cells_of(grid.whole()) {
+    drawing.add(
+      if grid.at(cell).is_green { "p" } else if rng.below(10) < @no_data { "?" } else { "." }
+    )
+    if cell.column + 1 == grid.width { drawing.add("\n") }
+  }
+
+  drawing
+}
+
 pub fn summary_of(grid: Grid, tile: Tile) -> Summary {
   var meter = Meter.new(ample, 1)
   labeling.label(grid, tile, edit meter) catch _ { panic("the allowance is ample") }
