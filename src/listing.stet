@@ -8,10 +8,11 @@ import ./tiles { Cell, Tile }
 // `bounds` is the smallest rectangle that holds the space. If it's cut, the real one may be larger.
 pub data Outline { cells: Size, bounds: Tile, is_cut: Bool }
 
-// `spaces` is the listed ones, largest first, and number 1 is the first of them. `numbers` has a
-// number for each of the answer's spaces, which is 0 if that one is too small to list.
+// `height` is the map's. `spaces` is the listed ones, largest first, and they're numbered from 1.
+// `numbers` has a number for each of the answer's spaces, or 0 if that one is too small to list.
 pub type Listing {
   pub readonly frame: Frame,
+  pub readonly height: Size,
   pub readonly spaces: List<Outline>,
   pub readonly too_small: Size,
   pub readonly too_small_cells: Int,
@@ -36,6 +37,7 @@ pub fn Listing.new(grid: Grid, answer: Answer, frame: Frame, least_area: Hundred
 
   Listing {
     frame,
+    height: grid.height,
     too_small: outlines.size - spaces.size,
     too_small_cells,
     no_data_cells: grid.count(:no_data),

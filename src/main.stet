@@ -5,23 +5,25 @@ import markup
 import ./allowance { Allowance, Memory, Time }
 import ./audit
 import ./city { City }
+import ./classes { GreenList }
 import ./cluster { WorkerCount }
 import ./land { Grid, Side }
+import ./listing { Listing }
 import ./network { Delay, Faults, Loss, Percent }
 import ./picture
+import ./raster { Header }
 import ./report { Tally }
 import ./simulation { Outcome, Setup }
 import ./single_machine { Answer }
 
 // The report says that it matches a single machine's answer. So it's only written once the audit
 // has passed those same findings, against a flood fill of the map that was read.
-claim before report.text(outcome, _) {
-  any land.parse(_) returned parsed {
-    any audit.agrees(grid, stitched, answer) returned true {
-      grid == parsed
-        and stitched == outcome.findings.stitched
-        and single_machine.measure(grid) returned answer
-    }
+claim before report.text(outcome, _, _) {
+  any audit.agrees(grid, stitched, answer) returned true {
+    stitched == outcome.findings.stitched
+      and single_machine.measure(grid) returned answer
+      and (land.parse(_) returned grid
+        or any raster.parse(_, _) returned parsed { parsed.grid == grid })
   }
 }
 
@@ -32,6 +34,8 @@ type Command =
 
 data Measure {
   file: cli.File?,
+  green: GreenList?,         // a raster's green classes, such as 10,41-43
+  min_area: Area?,           // the least area that a raster lists, which is 0 by default
   workers: WorkerCount = 8,  // how many workers there are
   memory: Memory = 9000,     // each worker's memory for one tile
   time: Time = 25ms,         // each worker's time for one tile
@@ -44,6 +48,8 @@ data Measure {
   picture: cli.File?,        // draw the spaces and the patchwork as an SVG
 }
 
+type Area = Decimal(2) where it >= 0, "must be 0 or more"
+
 data CityOptions {
   width: Side = 768,   // in cells
   height: Side = 512,  // in cells
@@ -55,6 +61,8 @@ CityOptions is cli.Cli
 
 Measure is cli.Cli {
   file as "FILE",
+  green as "--green LIST",
+  min_area as "--min-area M2",
   memory as "--memory BYTES",
   loss as "--loss PERCENT",
   repeats as "--repeats PERCENT",
@@ -70,12 +78,29 @@ fn Measure.setup(self) -> Setup {
   }
 }
 
-type PictureIsMap {}
+// The options don't go with each other, or with the map.
+type Misuse = picture_is_map | no_green_list | raster_only(option: LogLine)
 
-fn Measure.read_map(self) -> Grid {
+fn Misuse.message(self) -> LogLine {
+  match self {
+    :picture_is_map => "--picture names the map"
+    :no_green_list => "a raster needs --green, to say which of its classes are green"
+    :raster_only(option) => "{option} is only for a raster, whose first word is ncols"
+  }
+}
+
+// Only a raster has a header.
+fn Measure.read_map(self) -> (Grid, Header?) {
   text = io.reader_or_stdin(@file?.path()).read_all()
-  if @would_replace_map(text) { fail PictureIsMap {} }
-  land.parse(text)
+  if @would_replace_map(text) { fail Misuse.picture_is_map }
+  if raster.is_raster(text) {
+    parsed = raster.parse(text, @green else fail Misuse.no_green_list)
+    return (parsed.grid, parsed.header)
+  }
+
+  if @green is not none { fail Misuse.raster_only("--green") }
+  if @min_area is not none { fail Misuse.raster_only("--min-area") }
+  (land.parse(text), none)
 }
 
 // A map that's piped in has no name to compare, so its file is also known by what it holds.
@@ -90,9 +115,10 @@ fn measure(options: Measure) -> u8 {
   // A print ends the program if its reader has gone, so only a trace may come before the picture.
   claim before Console.print(_) { options.trace or options.picture is none or io.save called }
 
-  grid = options.read_map() catch e {
+  (grid, header) = options.read_map() catch e {
     return match e {
-      PictureIsMap(_) => cli.report(cli.invalid("map-tiles", "--picture names the map"))
+      Misuse(misuse) => cli.report(cli.invalid("map-tiles", misuse.message()))
+      raster.ParseError(reason) => io.report(2, "map-tiles: {reason}")
       land.ParseError(reason) => io.report(2, "map-tiles: {reason}")
       io.Error(reason) => io.report(2, "map-tiles: {reason}")
     }
@@ -105,7 +131,8 @@ fn measure(options: Measure) -> u8 {
   })
 
   answer = single_machine.measure(grid)
-  text = audited_report(grid, answer, outcome, tally)
+  listing = header.map(it => Listing.new(grid, answer, it.frame, options.min_area?.units else 0))
+  text = audited_report(grid, answer, outcome, tally, listing)
   exit_code = match options.picture {
     some(out) => save_picture(out.path(), picture.draw(grid, answer, outcome.findings.tiles))
     none => 0
@@ -120,12 +147,18 @@ fn save_picture(path: Path, svg: Html) -> u8 {
   0
 }
 
-fn audited_report(grid: Grid, answer: Answer, outcome: Outcome, tally: Tally) -> Text {
+fn audited_report(
+  grid: Grid,
+  answer: Answer,
+  outcome: Outcome,
+  tally: Tally,
+  listing: Listing?,
+) -> Text {
   if not audit.agrees(grid, outcome.findings.stitched, answer) {
     panic("the collector's green spaces differ from a single machine's")
   }
 
-  report.text(outcome, tally)
+  report.text(outcome, tally, listing)
 }
 
 fn print_city(options: CityOptions) -> u8 {

@@ -3,13 +3,29 @@ import sim
 import tasks
 import server/scenarios { CommandResult, read_file, run_command }
 import ./protocol
-import ./samples { ample, grid_of }
+import ./samples { Patchy, ample, grid_of, raster_text }
 
 const park = "pp..\npw.#\n..pp\n~.pp\n.ppp\n"
 const perfect = "--loss 0 --repeats 0 --stalls 0 --delay 0s"
 
+const town = """
+  ncols        7
+  nrows        6
+  xllcorner    440720.000000000000
+  yllcorner    3750120.000000000000
+  cellsize     10.000000000000
+  NODATA_value -9999
+   10 10 50 50 50 50 -9999
+   10 50 50 41 42 50 50
+   50 50 50 43 10 50 50
+   50 41 44 50 50 10 50
+   50 50 50 10 50 -9999 50
+   50 40 50 50 50 50 50
+
+  """
+
 fn with_tool(scene: fn()) {
-  scenarios.run(main, autostart: false, files: [("park", park)], scene)
+  scenarios.run(main, autostart: false, files: [("park", park), ("town.asc", town)], scene)
 }
 
 fn refusal(message: Str) -> CommandResult {
@@ -185,11 +201,204 @@ fn is_reported(surveyed: Str, audited: Str) -> Bool {
   outcome = simulation.run(grid_of(surveyed), setup, (_, _) => {})
   grid = grid_of(audited)
   answer = single_machine.measure(grid)
-  tasks.isolated(() => audited_report(grid, answer, outcome, Tally {})) succeeds
+  tasks.isolated(() => audited_report(grid, answer, outcome, Tally {}, none)) succeeds
 }
 
 test "findings that differ from the single machine's get no report" {
   sim.allow_panics(1)
   expect is_reported("pp.p", "pp.p")
   expect not is_reported("pp.p", each("pppp", "p.pp", "pp.."))
+}
+
+test "a raster's spaces are listed in meters, with their edges" with scenarios {
+  expected = """
+    Green spaces, largest first
+    space  cells      m2       west       south       east       north  cut
+        1      4  400.00  440750.00  3750150.00  440770.00  3750170.00   no
+        2      3  300.00  440720.00  3750160.00  440740.00  3750180.00  yes
+        3      1  100.00  440730.00  3750140.00  440740.00  3750150.00   no
+        4      1  100.00  440770.00  3750140.00  440780.00  3750150.00  yes
+        5      1  100.00  440750.00  3750130.00  440760.00  3750140.00   no
+
+    Patchwork
+    width  height  x  y
+        7       6  0  0
+
+    Summary
+    green spaces: 5, with 10 of the map's 42 cells
+    too small to list: 0, with 0 of the map's 42 cells
+    cells with no data: 2
+    tiles accepted: 1, the last at 0.000182s
+    tiles quartered: 0 for memory, 0 for time, 0 for silence
+    results dropped: 0 late, 0 inside a larger tile, 0 repeated
+    messages: 3 sent, 0 lost, 0 repeated, 0 stalled
+    areas and connections match a single machine's
+
+    """
+  with_tool(() => {
+    expect run_command("measure town.asc --green 10,41-43 --workers 1 {perfect}")
+      == CommandResult { stdout: expected }
+  })
+}
+
+test "the least area leaves out whole spaces, and not their pieces in small tiles" with scenarios {
+  expected = """
+    Green spaces, largest first
+    space  cells      m2       west       south       east       north  cut
+        1      4  400.00  440750.00  3750150.00  440770.00  3750170.00   no
+        2      3  300.00  440720.00  3750160.00  440740.00  3750180.00  yes
+
+    Patchwork
+    width  height  x  y
+        2       2  0  0
+        2       2  2  0
+        2       2  4  0
+        1       2  6  0
+        2       1  0  2
+        2       1  2  2
+        2       1  4  2
+        1       1  6  2
+        2       2  0  3
+        2       2  2  3
+        3       3  4  3
+        2       1  0  5
+        2       1  2  5
+
+    Summary
+    green spaces: 2, with 7 of the map's 42 cells
+    too small to list: 3, with 3 of the map's 42 cells
+    cells with no data: 2
+    tiles accepted: 13, the last at 0.000341s
+    tiles quartered: 4 for memory, 0 for time, 0 for silence
+    results dropped: 0 late, 0 inside a larger tile, 0 repeated
+    messages: 47 sent, 0 lost, 0 repeated, 0 stalled
+    areas and connections match a single machine's
+
+    """
+  with_tool(() => {
+    expect run_command(
+      "measure --green 10,41-43 --min-area 300 --memory 70 --workers 1 {perfect}",
+      input: town,
+    ) == CommandResult { stdout: expected }
+  })
+}
+
+test "a raster may give a cell's center, and halves are rounded away from zero" with scenarios {
+  expected = """
+    Green spaces, largest first
+    space  cells    m2    west  south   east  north  cut
+        1      2  0.13   -9.63   0.13  -9.38   0.63  yes
+        2      1  0.06  -10.13   0.38  -9.88   0.63  yes
+
+    Patchwork
+    width  height  x  y
+        4       3  0  0
+
+    Summary
+    green spaces: 2, with 3 of the map's 12 cells
+    too small to list: 0, with 0 of the map's 12 cells
+    cells with no data: 2
+    tiles accepted: 1, the last at 0.000072s
+    tiles quartered: 0 for memory, 0 for time, 0 for silence
+    results dropped: 0 late, 0 inside a larger tile, 0 repeated
+    messages: 3 sent, 0 lost, 0 repeated, 0 stalled
+    areas and connections match a single machine's
+
+    """
+  map = "NCOLS 4\r\nNROWS 3\r\nXLLCENTER -1e+01\r\nYLLCENTER 0\r\nCELLSIZE 0.25\r\nnodata_value 0\r\n1 0 2\t-1 7\r\n7 2 7 0 7 7 7"
+  with_tool(() => {
+    expect run_command("measure --green 0-2 --workers 1 {perfect}", input: map)
+      == CommandResult { stdout: expected }
+  })
+}
+
+test "the least area is compared with the rounded area" with scenarios {
+  expected = """
+    Green spaces, largest first
+    space  cells      m2   west  south   east  north  cut
+        1      1  100.00   0.00  20.00  10.00  30.00  yes
+        2      1  100.00  10.00  10.00  20.00  20.00   no
+
+    Patchwork
+    width  height  x  y
+        3       3  0  0
+
+    Summary
+    green spaces: 2, with 2 of the map's 9 cells
+    too small to list: 0, with 0 of the map's 9 cells
+    cells with no data: 0
+    tiles accepted: 1, the last at 0.000049s
+    tiles quartered: 0 for memory, 0 for time, 0 for silence
+    results dropped: 0 late, 0 inside a larger tile, 0 repeated
+    messages: 3 sent, 0 lost, 0 repeated, 0 stalled
+    areas and connections match a single machine's
+
+    """
+  map = "ncols 3\nnrows 3\nxllcorner 0\nyllcorner 0\ncellsize 9.999999999998\n1 2 2\n2 1 2\n2 2 2\n"
+  with_tool(() => {
+    expect run_command("measure --green 1 --min-area 100 --workers 1 {perfect}", input: map)
+      == CommandResult { stdout: expected }
+  })
+}
+
+const tiny = "ncols 2\nnrows 2\nxllcorner 0\nyllcorner 0\ncellsize 10\n1 2\n2 1\n"
+
+test "a bad raster is refused, and so is one with no green list" with scenarios {
+  with_tool(() => {
+    expect run_command("measure --trace", input: tiny)
+      == refusal("a raster needs --green, to say which of its classes are green (see --help)")
+    expect run_command("measure --green 1", input: tiny.replace("10", "0.000083333333")) == refusal(
+      "line 5: expected a cell size of at least 0.01 meters, so reproject a map that's in degrees"
+    )
+    expect run_command("measure --green 1", input: tiny.replace("2 1\n", "2 1.5\n"))
+      == refusal("line 7: expected a whole number of up to ten digits")
+    expect run_command("measure --green 1", input: tiny + "1")
+      == refusal("ncols times nrows is 4, but the number of classes is 5")
+  })
+}
+
+test "a bad green list or least area is refused by name" with scenarios {
+  with_tool(() => {
+    for options in [
+      "--green=",
+      "--green=-1",
+      "--green=43-41",
+      "--min-area=-0.01 --green=1",
+      "--min-area=0.001 --green=1",
+      "--min-area=big --green=1",
+    ] {
+      ran = run_command("measure town.asc {options}")
+      expect ran.exit_code == 2 and ran.stdout == "" and ran.stderr.contains(options.cut('=').0)
+    }
+  })
+}
+
+test "a symbol map refuses a raster's options" with scenarios {
+  with_tool(() => {
+    for option in ["--green", "--min-area"] {
+      expect run_command("measure park {option} 0")
+        == refusal("{option} is only for a raster, whose first word is ncols (see --help)")
+    }
+  })
+}
+
+// Leaves out the table of spaces and their totals.
+fn survey_in(printed: Str) -> (Text, Text, Text) {
+  (trace, some(rest)) = printed.cut_text("Green spaces") else panic("no report")
+  [_, patchwork, summary] = rest.split_text("\n\n").list() else panic("a report has three parts")
+  (trace, patchwork, summary.cut_text("tiles accepted").1 else panic("no tiles"))
+}
+
+test "a raster is surveyed just like a symbol map with the same green" (map: Patchy, seed: u8)
+    with scenarios {
+  drawing = map.drawing()
+  command = "measure --trace --memory 300 --loss 20 --stalls 20 --seed {seed}"
+  with_tool(() => {
+    symbols = run_command(command, input: drawing.replace("?", "~"))
+    classes = run_command(
+      "{command} --green 1,9 --min-area {Int(seed) % 4 * 150}",
+      input: raster_text(drawing),
+    )
+    expect survey_in(classes.stdout) == survey_in(symbols.stdout)
+  })
 }

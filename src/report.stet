@@ -1,9 +1,11 @@
 // Words a survey's outcome, and the decisions along the way.
 import unicode
 import ./instant { Instant }
+import ./listing { Listing }
 import ./protocol { Cause, Decision, Overlap }
 import ./shapes { Shape }
 import ./simulation { Outcome }
+import ./space_table
 import ./tiles { Tile }
 
 pub data Tally { quartered: Map<Cause, Int> = Map(), dropped: Map<Overlap, Int> = Map() }
@@ -25,14 +27,21 @@ pub fn trace_line(at: Instant, decision: Decision) -> Text {
   }
 }
 
-// The summary comes last, so that it's still on the screen after the long lists.
-pub fn text(outcome: Outcome, tally: Tally) -> Text {
-  findings = outcome.findings
-  [
-    spaces_table(findings.stitched.spaces),
-    tiles_table(findings.tiles),
-    summary(outcome, tally),
-  ].join("\n")
+// The summary comes last, so that it's still on the screen after the long lists. Only a raster has
+// a listing.
+pub fn text(outcome: Outcome, tally: Tally, listing: Listing?) -> Text {
+  spaces = outcome.findings.stitched.spaces
+  tiles = outcome.findings.tiles
+  cells = tiles.sum(tile => tile.area())
+  (table, totals) = match listing {
+    some(listed) => (space_table.aligned(listed), listing_totals(listed, cells))
+    none => (
+      spaces_table(spaces),
+      share("green spaces", spaces.size, spaces.sum(space => Int(space.area)), cells),
+    )
+  }
+
+  "Green spaces, largest first\n{table}\n{tiles_table(tiles)}\n{summary(totals, outcome, tally)}"
 }
 
 fn spaces_table(spaces: [Shape]) -> Text {
@@ -41,7 +50,7 @@ fn spaces_table(spaces: [Shape]) -> Text {
     rows.push(["{space.area}", "{space.first.column}", "{space.first.row}"])
   }
 
-  "Green spaces, largest first\n" + unicode.format_table(rows, [:right, :right, :right])
+  unicode.format_table(rows, [:right, :right, :right])
 }
 
 fn tiles_table(tiles: [Tile]) -> Text {
@@ -53,14 +62,25 @@ fn tiles_table(tiles: [Tile]) -> Text {
   "Patchwork\n" + unicode.format_table(rows, [:right, :right, :right, :right])
 }
 
-fn summary(outcome: Outcome, tally: Tally) -> Text {
-  spaces = outcome.findings.stitched.spaces
+fn listing_totals(listing: Listing, map_cells: Int) -> Text {
+  green = listing.spaces.sum(space => Int(space.cells))
+  """
+    {share("green spaces", listing.spaces.size, green, map_cells)}
+    {share("too small to list", listing.too_small, listing.too_small_cells, map_cells)}
+    cells with no data: {listing.no_data_cells}
+    """
+}
+
+fn share(title: Str, spaces: Size, cells: Int, map_cells: Int) -> Text {
+  "{title}: {spaces}, with {cells} of the map's {map_cells} cells"
+}
+
+fn summary(totals: Str, outcome: Outcome, tally: Tally) -> Text {
   tiles = outcome.findings.tiles
-  green = spaces.sum(space => Int(space.area))
   traffic = outcome.traffic
   """
     Summary
-    green spaces: {spaces.size}, with {green} of the map's {tiles.sum(tile => tile.area())} cells
+    {totals}
     tiles accepted: {tiles.size}, the last at {outcome.covered_at}
     tiles quartered: {count(tally.quartered, :memory)} for memory, {count(tally.quartered, :time)} for time, {count(tally.quartered, :silence)} for silence
     results dropped: {count(tally.dropped, :quarter_counts)} late, {count(tally.dropped, :parent_counts)} inside a larger tile, {count(tally.dropped, :repeat)} repeated
