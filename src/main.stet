@@ -134,7 +134,8 @@ fn measure(options: Measure) -> u8 {
   listing = header.map(it => Listing.new(grid, answer, it.frame, options.min_area?.units else 0))
   text = audited_report(grid, answer, outcome, tally, listing)
   exit_code = match options.picture {
-    some(out) => save_picture(out.path(), picture.draw(grid, answer, outcome.findings.tiles))
+    some(out) =>
+      save_picture(out.path(), picture.draw(grid, answer, outcome.findings.tiles, listing))
     none => 0
   }
 

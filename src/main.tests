@@ -402,3 +402,11 @@ test "a raster is surveyed just like a symbol map with the same green" (map: Pat
     expect survey_in(classes.stdout) == survey_in(symbols.stdout)
   })
 }
+
+test "a raster's picture counts only the listed spaces" with scenarios {
+  with_tool(() => {
+    expect run_command("measure town.asc --green 10,41-43 --min-area 300 --picture svg").exit_code
+      == 0
+    expect read_file("svg") is some(svg) and svg.contains("<title>2 green spaces in ")
+  })
+}

@@ -1,6 +1,7 @@
 // Draws the map as an SVG, with each green space in one shade and the patchwork on top.
 import markup
 import ./land { Grid, Use }
+import ./listing { Listing }
 import ./shades
 import ./single_machine { Answer }
 import ./tiles { Cell, Tile }
@@ -11,17 +12,26 @@ const greens: List<Text> = [
   "#2e7d4f", "#8cc152", "#1b9e8a", "#5a8f29", "#c0cf3e", "#4fbf73", "#145a3c",
 ]
 
+// A green cell is only drawn as ground if its space is too small to list. No data is left blank.
 table ground_color(use: Use) -> Str? {
-  :park or :woods or :green_class or :no_data => none
-  :building or :other_class                   => "#ddd5c8"
-  :street                                     => "#faf8f3"
-  :water                                      => "#9cc7e8"
+  :no_data                        => none
+  :street                         => "#faf8f3"
+  :water                          => "#9cc7e8"
+  :building or :other_class       => "#ddd5c8"
+  :park or :woods or :green_class => "#ddd5c8"
 }
 
-// The collector doesn't know single cells, so `answer` says which space each is in.
-pub fn draw(grid: Grid, answer: Answer, tiles: [Tile]) -> Html {
+// The collector doesn't know single cells, so `answer` says which space each is in. Without a
+// listing, every space is shown.
+pub fn draw(grid: Grid, answer: Answer, tiles: [Tile], listing: Listing? = none) -> Html {
+  var chosen = List<Size?>()
+  for label, shade in shades.choose(grid, answer, greens.size) {
+    chosen.push(if listing is some(listed) and listed.number_of(label) == 0 { none } else { shade })
+  }
+
+  shown = chosen.count(shade => shade is not none)
   var layers = List<Html>()
-  for color, path in paths_by_color(grid, answer) {
+  for color, path in paths_by_color(grid, answer, chosen) {
     layers.push("<path fill='{color}' d='{path}'/>\n")
   }
 
@@ -30,7 +40,7 @@ pub fn draw(grid: Grid, answer: Answer, tiles: [Tile]) -> Html {
   """
     <svg xmlns="http://www.w3.org/2000/svg" viewBox="0 0 {grid.width} {grid.height}" shape-rendering="crispEdges"
       width="{(F64(grid.width) * scale).ceil()}" height="{(F64(grid.height) * scale).ceil()}">
-    <title>{answer.spaces.size.with_noun("green space", "green spaces")} in {tiles.size.with_noun("tile", "tiles")}</title>
+    <title>{shown.with_noun("green space", "green spaces")} in {tiles.size.with_noun("tile", "tiles")}</title>
     {layers}<path fill="none" stroke="#7a1f3d" vector-effect="non-scaling-stroke" d="{outlines}"/>
     </svg>
 
@@ -38,8 +48,7 @@ pub fn draw(grid: Grid, answer: Answer, tiles: [Tile]) -> Html {
 }
 
 // Each run of one color in a row is a rectangle in that color's path.
-fn paths_by_color(grid: Grid, answer: Answer) -> Map<Text, Text> {
-  chosen = shades.choose(grid, answer, greens.size)
+fn paths_by_color(grid: Grid, answer: Answer, chosen: [Size?]) -> Map<Text, Text> {
   var paths = Map<Text, Text>()
   for row in 0..grid.height {
     var column = 0
@@ -50,7 +59,7 @@ fn paths_by_color(grid: Grid, answer: Answer) -> Map<Text, Text> {
         column += 1
       }
 
-      paths.get_or_insert(color, "")
+      paths.get_or_insert(color else continue, "")
         .add(rectangle(Tile { top: row, left, bottom: row + 1, right: column }))
     }
   }
@@ -58,9 +67,12 @@ fn paths_by_color(grid: Grid, answer: Answer) -> Map<Text, Text> {
   paths
 }
 
-fn color_at(grid: Grid, answer: Answer, chosen: [Size], cell: Cell) -> Str {
-  if answer.label_at(grid, cell) is some(label) { return greens[chosen[label]] }
-  ground_color(grid.at(cell)) else panic("every green cell has a label")
+fn color_at(grid: Grid, answer: Answer, chosen: [Size?], cell: Cell) -> Str? {
+  if answer.label_at(grid, cell) is some(label) and chosen[label] is some(shade) {
+    return greens[shade]
+  }
+
+  ground_color(grid.at(cell))
 }
 
 fn rectangle(tile: Tile) -> Text {

@@ -1,4 +1,4 @@
-import ./samples { Speckled, cells_of, grid_of, grid_where }
+import ./samples { Patchy, Speckled, cells_of, drawn_raster, grid_of, grid_where }
 
 test "a space has one shade, one at its corner has another, and the tiles are outlined" {
   grid = grid_of("pw~\n##p")
@@ -15,9 +15,9 @@ test "a space has one shade, one at its corner has another, and the tiles are ou
 }
 
 // Reads the color of each cell back from the map's picture.
-fn colors_drawn(grid: Grid) -> Map<Cell, Text> {
+fn colors_drawn(grid: Grid, listing: Listing? = none) -> Map<Cell, Text> {
   var colors = Map<Cell, Text>()
-  svg = draw(grid, single_machine.measure(grid), [grid.whole()])
+  svg = draw(grid, single_machine.measure(grid), [grid.whole()], listing)
   for line in svg.text().lines() {
     ["<path fill=", color, _, path, _] = line.split('\'').list() else continue
     for drawn in path[1..].split('M') {
@@ -57,5 +57,19 @@ test "cells that touch, even at a corner, share a shade just when they're in one
       expect (colors.get(a) == colors.get(b))
         == (answer.label_at(grid, a) == answer.label_at(grid, b))
     }
+  }
+}
+
+test "only a raster's listed spaces are green, and only its no-data cells are blank" (map: Patchy) {
+  least_cells = each(0, 3)
+  raster = drawn_raster(map.drawing())
+  grid = raster.grid
+  answer = single_machine.measure(grid)
+  colors = colors_drawn(grid, Listing.new(grid, answer, raster.header.frame, least_cells * 10_000))
+  for cell in cells_of(grid.whole()) {
+    is_listed =
+      answer.label_at(grid, cell) is some(label) and answer.spaces[label].area >= least_cells
+    expect (colors.get(cell) is some(color) and greens.has(color)) == is_listed
+    expect colors.has(cell) == (grid.at(cell) != :no_data)
   }
 }
