@@ -1,7 +1,7 @@
 // The command that drives the simulation. No other module uses a port.
 import cli
+import file_details
 import io
-import markup
 import ./allowance { Allowance, Memory, Time }
 import ./audit
 import ./city { City }
@@ -15,6 +15,7 @@ import ./raster { Header }
 import ./report { Tally }
 import ./simulation { Outcome, Setup }
 import ./single_machine { Answer }
+import ./space_table
 
 // The report says that it matches a single machine's answer. So it's only written once the audit
 // has passed those same findings, against a flood fill of the map that was read.
@@ -46,6 +47,7 @@ data Measure {
   seed: Int = 1,             // chooses the network's faults
   trace: Bool,               // print each decision as it's made
   picture: cli.File?,        // draw the spaces and the patchwork as an SVG
+  csv: cli.File?,            // save a raster's table of spaces
 }
 
 type Area = Decimal(2) where it >= 0, "must be 0 or more"
@@ -78,12 +80,30 @@ fn Measure.setup(self) -> Setup {
   }
 }
 
+// A file to save, and the option that names it.
+type Output { option: LogLine, path: Path }
+
+fn Measure.outputs(self) -> List<Output> {
+  var outputs = List<Output>()
+  if @picture is some(out) {
+    outputs.push(Output { option: "--picture", path: out.path() })
+  }
+
+  if @csv is some(out) { outputs.push(Output { option: "--csv", path: out.path() }) }
+  outputs
+}
+
 // The options don't go with each other, or with the map.
-type Misuse = picture_is_map | no_green_list | raster_only(option: LogLine)
+type Misuse =
+  | names_the_map(option: LogLine)
+  | name_one_file(first: LogLine, second: LogLine)
+  | no_green_list
+  | raster_only(option: LogLine)
 
 fn Misuse.message(self) -> LogLine {
   match self {
-    :picture_is_map => "--picture names the map"
+    :names_the_map(option) => "{option} names the map"
+    :name_one_file(first, second) => "{first} and {second} name the same file"
     :no_green_list => "a raster needs --green, to say which of its classes are green"
     :raster_only(option) => "{option} is only for a raster, whose first word is ncols"
   }
@@ -92,28 +112,62 @@ fn Misuse.message(self) -> LogLine {
 // Only a raster has a header.
 fn Measure.read_map(self) -> (Grid, Header?) {
   text = io.reader_or_stdin(@file?.path()).read_all()
-  if @would_replace_map(text) { fail Misuse.picture_is_map }
   if raster.is_raster(text) {
+    // A dead end is left for its save to report, so that the other files are still saved.
+    @check_outputs(@outputs().filter(output => not is_dead_end(output.path)), text)
     parsed = raster.parse(text, @green else fail Misuse.no_green_list)
     return (parsed.grid, parsed.header)
   }
 
   if @green is not none { fail Misuse.raster_only("--green") }
   if @min_area is not none { fail Misuse.raster_only("--min-area") }
+  if @csv is not none { fail Misuse.raster_only("--csv") }
+  @check_outputs(@outputs(), text)
   (land.parse(text), none)
 }
 
+fn Measure.check_outputs(self, outputs: [Output], text: [u8]) {
+  for index, output in outputs {
+    if @holds_map(output.path, text) { fail Misuse.names_the_map(output.option) }
+    for earlier in outputs[..index] {
+      if are_one_file(earlier.path, output.path) {
+        fail Misuse.name_one_file(earlier.option, output.option)
+      }
+    }
+  }
+}
+
 // A map that's piped in has no name to compare, so its file is also known by what it holds.
-fn Measure.would_replace_map(self, text: [u8]) -> Bool {
-  out = @picture else return false
-  if @file is some(map) and io.is_same_file(map.path(), out.path()) { return true }
-  stat = io.stat(out.path()) else return false
-  stat.kind == :file and stat.size == text.size and io.read(out.path()) == text
+fn Measure.holds_map(self, path: Path, text: [u8]) -> Bool {
+  if @file is some(map) and io.is_same_file(map.path(), path) { return true }
+  stat = io.stat(path) else return false
+  stat.kind == :file and stat.size == text.size and io.read(path) == text
+}
+
+// `is_same_file` knows hard links, and `is_within` knows files that don't exist yet. A path that
+// can't be followed names no file, and its save will say why.
+fn are_one_file(a: Path, b: Path) -> Bool {
+  {
+    first = file_details.resolve_link(a)
+    second = file_details.resolve_link(b)
+    io.is_same_file(a, b) or (io.is_within(first, second) and io.is_within(second, first))
+  } catch io.Error { reason: :missing | :not_folder | :invalid | :denied, .. } {
+    false
+  }
+}
+
+// Whether the path can't be followed, as with a loop of links or a folder that's closed to us.
+fn is_dead_end(path: Path) -> Bool {
+  _ = io.stat(path) catch io.Error { reason: :invalid | :denied, .. } { return true }
+  false
 }
 
 fn measure(options: Measure) -> u8 {
-  // A print ends the program if its reader has gone, so only a trace may come before the picture.
-  claim before Console.print(_) { options.trace or options.picture is none or io.save called }
+  // A print ends the program if its reader has gone, so only a trace may come before the files.
+  claim before Console.print(_) {
+    options.trace
+      or io.save.calls.size == Int(options.picture is not none) + Int(options.csv is not none)
+  }
 
   (grid, header) = options.read_map() catch e {
     return match e {
@@ -133,19 +187,23 @@ fn measure(options: Measure) -> u8 {
   answer = single_machine.measure(grid)
   listing = header.map(it => Listing.new(grid, answer, it.frame, options.min_area?.units else 0))
   text = audited_report(grid, answer, outcome, tally, listing)
-  exit_code = match options.picture {
-    some(out) =>
-      save_picture(out.path(), picture.draw(grid, answer, outcome.findings.tiles, listing))
-    none => 0
+
+  var exit_code: u8 = 0
+  if options.picture is some(out) {
+    svg = picture.draw(grid, answer, outcome.findings.tiles, listing)
+    save(out.path(), svg.text(), edit exit_code)
+  }
+
+  if listing is some(listed) and options.csv is some(out) {
+    save(out.path(), space_table.csv(listed), edit exit_code)
   }
 
   Console.print(text)
   exit_code
 }
 
-fn save_picture(path: Path, svg: Html) -> u8 {
-  io.save(path, svg.text()) catch e { return io.report(3, "map-tiles: {e}") }
-  0
+fn save(path: Path, contents: Str, edit exit_code: u8) {
+  io.save(path, contents) catch e { exit_code = io.report(3, "map-tiles: {e}") }
 }
 
 fn audited_report(

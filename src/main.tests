@@ -375,7 +375,7 @@ test "a bad green list or least area is refused by name" with scenarios {
 
 test "a symbol map refuses a raster's options" with scenarios {
   with_tool(() => {
-    for option in ["--green", "--min-area"] {
+    for option in ["--green", "--min-area", "--csv"] {
       expect run_command("measure park {option} 0")
         == refusal("{option} is only for a raster, whose first word is ncols (see --help)")
     }
@@ -408,5 +408,67 @@ test "a raster's picture counts only the listed spaces" with scenarios {
     expect run_command("measure town.asc --green 10,41-43 --min-area 300 --picture svg").exit_code
       == 0
     expect read_file("svg") is some(svg) and svg.contains("<title>2 green spaces in ")
+  })
+}
+
+const town_csv = """
+  space,cells,m2,west,south,east,north,cut
+  1,4,400.00,440750.00,3750150.00,440770.00,3750170.00,no
+  2,3,300.00,440720.00,3750160.00,440740.00,3750180.00,yes
+  3,1,100.00,440730.00,3750140.00,440740.00,3750150.00,no
+  4,1,100.00,440770.00,3750140.00,440780.00,3750150.00,yes
+  5,1,100.00,440750.00,3750130.00,440760.00,3750140.00,no
+
+  """
+
+const survey_town = "measure town.asc --green 10,41-43"
+
+test "saves the table as CSV, and prints the same report" with scenarios {
+  with_tool(() => {
+    expect run_command("{survey_town} --csv spaces.csv") == run_command(survey_town)
+    expect read_file("spaces.csv") == town_csv
+  })
+}
+
+const outputs: List<Text> = ["--picture", "--csv"]
+
+test "no output replaces the raster, and a refusal saves nothing" with scenarios {
+  option = each(outputs)
+  others = outputs.filter(other => other != option)
+  files = others.map(other => "{other} {other[2..]}").join(" ")
+  with_tool(() => {
+    refused = refusal("{option} names the map (see --help)")
+    expect run_command("{survey_town} {files} {option} ./town.asc") == refused
+    expect run_command("measure --green 10 {files} {option} town.asc", input: town) == refused
+    expect run_command("measure --green 10 {files}", input: town + "1").exit_code == 2
+    expect read_file("town.asc") == town
+      and others.all(other => read_file("./{other[2..]}") is none)
+  })
+}
+
+test "two outputs that name one file are refused, whether or not it exists" with scenarios {
+  with_tool(() => {
+    for index, second in outputs {
+      for first in outputs[..index] {
+        for file in ["park", "new"] {
+          expect run_command("{survey_town} {first} {file} {second} ./{file}")
+            == refusal("{first} and {second} name the same file (see --help)")
+        }
+      }
+    }
+
+    expect read_file("park") == park and read_file("new") is none
+  })
+}
+
+test "if one file can't be saved, the others are, and the report is printed" with scenarios {
+  option = each(outputs)
+  others = outputs.filter(other => other != option)
+  files = others.map(other => "{other} {other[2..]}").join(" ")
+  with_tool(() => {
+    ran = run_command("{survey_town} {files} {option} nowhere/file")
+    expect ran.exit_code == 3 and ran.stdout == run_command(survey_town).stdout
+    expect ran.stderr == "map-tiles: \"nowhere/file\": no such file or folder\n"
+    expect others.all(other => read_file("./{other[2..]}") is not none)
   })
 }
