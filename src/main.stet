@@ -7,6 +7,7 @@ import ./audit
 import ./city { City }
 import ./classes { GreenList }
 import ./cluster { WorkerCount }
+import ./label_raster
 import ./land { Grid, Side }
 import ./listing { Listing }
 import ./network { Delay, Faults, Loss, Percent }
@@ -48,6 +49,7 @@ data Measure {
   trace: Bool,               // print each decision as it's made
   picture: cli.File?,        // draw the spaces and the patchwork as an SVG
   csv: cli.File?,            // save a raster's table of spaces
+  labels: cli.File?,         // save a raster that has each cell's space
 }
 
 type Area = Decimal(2) where it >= 0, "must be 0 or more"
@@ -90,6 +92,10 @@ fn Measure.outputs(self) -> List<Output> {
   }
 
   if @csv is some(out) { outputs.push(Output { option: "--csv", path: out.path() }) }
+  if @labels is some(out) {
+    outputs.push(Output { option: "--labels", path: out.path() })
+  }
+
   outputs
 }
 
@@ -122,6 +128,7 @@ fn Measure.read_map(self) -> (Grid, Header?) {
   if @green is not none { fail Misuse.raster_only("--green") }
   if @min_area is not none { fail Misuse.raster_only("--min-area") }
   if @csv is not none { fail Misuse.raster_only("--csv") }
+  if @labels is not none { fail Misuse.raster_only("--labels") }
   @check_outputs(@outputs(), text)
   (land.parse(text), none)
 }
@@ -166,7 +173,10 @@ fn measure(options: Measure) -> u8 {
   // A print ends the program if its reader has gone, so only a trace may come before the files.
   claim before Console.print(_) {
     options.trace
-      or io.save.calls.size == Int(options.picture is not none) + Int(options.csv is not none)
+      or io.save.calls.size
+        == Int(options.picture is not none)
+          + Int(options.csv is not none)
+          + Int(options.labels is not none)
   }
 
   (grid, header) = options.read_map() catch e {
@@ -194,8 +204,11 @@ fn measure(options: Measure) -> u8 {
     save(out.path(), svg.text(), edit exit_code)
   }
 
-  if listing is some(listed) and options.csv is some(out) {
-    save(out.path(), space_table.csv(listed), edit exit_code)
+  if header is some(heading) and listing is some(listed) {
+    if options.csv is some(out) { save(out.path(), space_table.csv(listed), edit exit_code) }
+    if options.labels is some(out) {
+      save(out.path(), label_raster.text(heading, grid, answer, listed), edit exit_code)
+    }
   }
 
   Console.print(text)

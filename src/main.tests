@@ -375,7 +375,7 @@ test "a bad green list or least area is refused by name" with scenarios {
 
 test "a symbol map refuses a raster's options" with scenarios {
   with_tool(() => {
-    for option in ["--green", "--min-area", "--csv"] {
+    for option in ["--green", "--min-area", "--csv", "--labels"] {
       expect run_command("measure park {option} 0")
         == refusal("{option} is only for a raster, whose first word is ncols (see --help)")
     }
@@ -430,7 +430,58 @@ test "saves the table as CSV, and prints the same report" with scenarios {
   })
 }
 
-const outputs: List<Text> = ["--picture", "--csv"]
+const town_labels = """
+  ncols        7
+  nrows        6
+  xllcorner    440720.000000000000
+  yllcorner    3750120.000000000000
+  cellsize     10.000000000000
+  NODATA_value -1
+  2 2 0 0 0 0 -1
+  2 0 0 1 1 0 0
+  0 0 0 1 1 0 0
+  0 3 0 0 0 4 0
+  0 0 0 5 0 -1 0
+  0 0 0 0 0 0 0
+
+  """
+
+test "saves each cell's listed space as a raster" with scenarios {
+  with_tool(() => {
+    expect run_command("{survey_town} --csv spaces.csv --labels spaces.asc")
+      == run_command(survey_town)
+    expect read_file("spaces.asc") == town_labels and read_file("spaces.csv") == town_csv
+    expect run_command("{survey_town} --min-area 100.01 --labels spaces.asc").exit_code == 0
+    expect read_file("spaces.asc")
+      == town_labels.replace("0 3 0 0 0 4 0\n0 0 0 5", "0 0 0 0 0 0 0\n0 0 0 0")
+  })
+}
+
+// Returns the printed table, the CSV and the labels.
+fn results_of(map: Str, options: Str) -> (Text, Text?, Text?) {
+  ran = run_command(
+    "measure --green 1 --min-area 200 --csv csv --labels labels {options}",
+    input: map,
+  )
+  expect ran.exit_code == 0
+  (ran.stdout.cut_text("Patchwork").0, read_file("csv"), read_file("labels"))
+}
+
+test "the table, CSV and labels don't depend on how the survey went" (
+  map: Patchy,
+  workers: u8,
+  memory: u8,
+  seed: Int,
+) with scenarios {
+  text = raster_text(map.drawing())
+  options = "--workers {Int(workers) + 1} --memory {Int(memory) + 33} --time 300us --seed={seed}"
+  with_tool(() => {
+    expect results_of(text, "{options} --loss 30 --repeats 30 --stalls 30")
+      == results_of(text, perfect)
+  })
+}
+
+const outputs: List<Text> = ["--picture", "--csv", "--labels"]
 
 test "no output replaces the raster, and a refusal saves nothing" with scenarios {
   option = each(outputs)
@@ -470,5 +521,12 @@ test "if one file can't be saved, the others are, and the report is printed" wit
     expect ran.exit_code == 3 and ran.stdout == run_command(survey_town).stdout
     expect ran.stderr == "map-tiles: \"nowhere/file\": no such file or folder\n"
     expect others.all(other => read_file("./{other[2..]}") is not none)
+  })
+}
+
+test "the labels are refused if they name the map" with scenarios {
+  scenarios.run(main, autostart: false, files: [("town.asc", tiny)], () => {
+    expect run_command("measure town.asc --green 1 --labels town.asc")
+      == refusal("--labels names the map (see --help)")
   })
 }

@@ -7,3 +7,10 @@ echo "an earlier picture" > city.svg
 "$PROGRAM" city | "$PROGRAM" measure --memory 100 --picture city.svg | head -n 5 > out
 grep -q "largest first" out
 grep -q "</svg>" city.svg
+
+# The same goes for a raster's files. This one has 20,000 spaces.
+printf 'ncols 40000\nnrows 1\nxllcorner 0\nyllcorner 0\ncellsize 10\n' > row.asc
+yes '1 2' | head -n 20000 >> row.asc
+"$PROGRAM" measure row.asc --green 1 --csv row.csv --labels labels.asc | head -n 5 > out
+grep -q '^20000,' row.csv
+grep -q ' 20000 0$' labels.asc

@@ -28,7 +28,7 @@ saves_second() {
   [ $? = 3 ] && grep -q Summary out && [ -s saved ] || { echo "not saved: $*"; failed=1; }
 }
 
-for options in "--picture --csv" "--csv --picture"; do
+for options in "--picture --csv" "--csv --labels" "--labels --picture"; do
   for other in "$PWD/old" hard_link symlink; do refuses $options old $other; done
   for other in "$PWD/new" folder/../new dangling chain; do refuses $options new $other; done
   refuses $options folder/new folder_link/new

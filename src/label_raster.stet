@@ -1,0 +1,25 @@
+// Writes a raster that says which listed space each cell is in, for a GIS to lay over the map.
+import ./land { Grid }
+import ./listing { Listing }
+import ./raster { Header }
+import ./single_machine { Answer }
+import ./tiles { Cell }
+
+const no_data = -1
+
+pub fn text(header: Header, grid: Grid, answer: Answer, listing: Listing) -> Text {
+  var written = "{header.lines}NODATA_value {no_data}\n"
+  for row in 0..grid.height {
+    for column in 0..grid.width {
+      written.add_int(value_at(grid, answer, listing, Cell { row, column }))
+      written.push(if column + 1 < grid.width { ' ' } else { '\n' })
+    }
+  }
+
+  written
+}
+
+fn value_at(grid: Grid, answer: Answer, listing: Listing, cell: Cell) -> Int {
+  if answer.label_at(grid, cell) is some(label) { return listing.number_of(label) }
+  if grid.at(cell) == :no_data { no_data } else { 0 }
+}
