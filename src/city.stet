@@ -6,6 +6,9 @@ import ./land { Side, Use }
 
 const block_size = 24
 
+// Classes count from 1.
+const symbols_by_class = "pw#.~"
+
 // `offset` moves this city to its own part of the noise.
 pub type City { width: Side, height: Side, seed: Int, offset: F32 }
 
@@ -20,6 +23,22 @@ pub fn City.line(self, row: Size) -> Text {
   for column in 0..@width {
     use = @use_at(row, column, rng.float32_pair().0)
     line.push_char(Char(use.symbol else panic("a city's uses have symbols")))
+  }
+
+  line
+}
+
+// The header for the city as a raster, without its last line's ending.
+pub fn City.raster_header(self) -> Text {
+  "ncols {@width}\nnrows {@height}\nxllcorner 0\nyllcorner 0\ncellsize 10"
+}
+
+// The same row as `line`, with a class for each symbol.
+pub fn City.raster_line(self, row: Size) -> Text {
+  var line = ""
+  for symbol in @line(row).bytes {
+    if not line.is_empty() { line.push(' ') }
+    line.add_int(1 + (symbols_by_class.bytes.find(symbol) else panic("each symbol has a class")))
   }
 
   line

@@ -58,6 +58,7 @@ data CityOptions {
   width: Side = 768,   // in cells
   height: Side = 512,  // in cells
   seed: Int = 1,       // chooses the city
+  raster: Bool,        // print an Esri ASCII raster, with classes 1 to 5 for p w # . ~
 }
 
 Command is cli.Cli
@@ -235,7 +236,11 @@ fn audited_report(
 
 fn print_city(options: CityOptions) -> u8 {
   city = City.new(options.width, options.height, options.seed)
-  for row in 0..options.height { Console.print(city.line(row)) }
+  if options.raster { Console.print(city.raster_header()) }
+  for row in 0..options.height {
+    Console.print(if options.raster { city.raster_line(row) } else { city.line(row) })
+  }
+
   0
 }
 

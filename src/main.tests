@@ -530,3 +530,18 @@ test "the labels are refused if they name the map" with scenarios {
       == refusal("--labels names the map (see --help)")
   })
 }
+
+test "a city's raster is the same city, in classes" with scenarios {
+  with_tool(() => {
+    symbols = run_command("city --width 300 --height 200").stdout
+    var classes = symbols
+    for index, symbol in ["p", "w", "#", ".", "~"] {
+      expect classes.contains(symbol)
+      classes = classes.replace(symbol, "{index + 1} ")
+    }
+
+    header = "ncols 300\nnrows 200\nxllcorner 0\nyllcorner 0\ncellsize 10\n"
+    expect run_command("city --width 300 --height 200 --raster")
+      == CommandResult { stdout: header + classes.replace(" \n", "\n") }
+  })
+}
