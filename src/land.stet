@@ -35,6 +35,7 @@ pub fn Grid.index(self, cell: Cell) -> Size {
 
 pub fn Grid.at(self, cell: Cell) -> Use {
   claim result.is_green == @is_green(cell)
+  claim (result == :no_data) == @has_no_data(cell)
 
   @cells[@index(cell)]
 }
@@ -50,6 +51,16 @@ pub spec fn Grid.is_green(self, cell: Cell) -> Bool {
   cell.row < @height
     and cell.column < @width
     and @cells.get(cell.row * @width + cell.column) is some(:park | :woods | :green_class)
+}
+
+pub spec fn Grid.has_no_data(self, cell: Cell) -> Bool {
+  opaque
+
+  claim if result { cell.row < @height and cell.column < @width }
+
+  cell.row < @height
+    and cell.column < @width
+    and @cells.get(cell.row * @width + cell.column) is some(:no_data)
 }
 
 // Lists every cell of the map, for claims to count over.

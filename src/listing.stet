@@ -1,12 +1,53 @@
 // Numbers a raster's green spaces, and finds where each one lies. The collector doesn't know single
 // cells, so this works from the single machine's answer, which nothing in a survey can affect.
+part proofs/listing
+
 import ./frame { Frame, Hundredths }
 import ./land { Grid }
 import ./single_machine { Answer }
+import ./spaces { are_neighbors, counts_add }
 import ./tiles { Cell, Tile }
 
 // `bounds` is the smallest rectangle that holds the space. If it's cut, the real one may be larger.
 pub data Outline { cells: Size, bounds: Tile, is_cut: Bool }
+
+// Whether this is the outline of the cells that have this label, among those before `end`.
+pub spec fn Outline.describes(self, grid: Grid, answer: Answer, label: Int, end: Cell) -> Bool {
+  opaque
+
+  @cells == grid.all_cells().count(cell => is_in(grid, answer, label, end, cell))
+    and (every cell: Cell {
+      if is_in(grid, answer, label, end, cell) { @bounds.holds(cell) }
+    })
+    and (any cell: Cell {
+      is_in(grid, answer, label, end, cell) and cell.row == @bounds.top
+    })
+    and (any cell: Cell {
+      is_in(grid, answer, label, end, cell) and cell.column == @bounds.left
+    })
+    and (any cell: Cell {
+      is_in(grid, answer, label, end, cell) and cell.row + 1 == @bounds.bottom
+    })
+    and (any cell: Cell {
+      is_in(grid, answer, label, end, cell) and cell.column + 1 == @bounds.right
+    })
+    and @is_cut == any cell: Cell {
+      is_in(grid, answer, label, end, cell) and may_go_on(grid, cell)
+    }
+}
+
+spec fn is_in(grid: Grid, answer: Answer, label: Int, end: Cell, cell: Cell) -> Bool {
+  answer.has_label(grid, cell, label) and cell < end
+}
+
+spec fn past_last(grid: Grid) -> Cell { Cell { row: grid.height, column: 0 } }
+
+spec fn may_go_on(grid: Grid, cell: Cell) -> Bool {
+  opaque
+
+  not (0 < cell.row < grid.height - 1 and 0 < cell.column < grid.width - 1)
+    or any other: Cell { are_neighbors(cell, other) and grid.has_no_data(other) }
+}
 
 // `height` is the map's. `spaces` is the listed ones, largest first, and they're numbered from 1.
 // `numbers` has a number for each of the answer's spaces, or 0 if that one is too small to list.
@@ -20,12 +61,33 @@ pub type Listing {
   numbers: List<Size>,
 }
 
+// Each listed number belongs to just one space, and has that space's outline.
+pub spec fn Listing.is_true_of(self, grid: Grid, answer: Answer) -> Bool {
+  @numbers.size == answer.spaces.size
+    and (every index in 0..@spaces.size { @numbers.has(index + 1) })
+    and every label, number in @numbers {
+      if number > 0 {
+        number <= @spaces.size
+          and @spaces[number - 1].describes(grid, answer, label, past_last(grid))
+          and every other in 0..@numbers.size { other == label or @numbers[other] != number }
+      }
+    }
+}
+
 pub fn Listing.new(grid: Grid, answer: Answer, frame: Frame, least_area: Hundredths) -> Listing {
+  claim result.is_true_of(grid, answer)
+
   outlines = outlines_of(grid, answer)
+  order = List.filled_by(outlines.size, label => label).sorted_by(label => -outlines[label].cells)
+  prove every later in 0..order.size {
+    every at in 0..later { order[at] != order[later] }
+  }
+
   var spaces = List<Outline>(), numbers = List<Size>.filled(outlines.size, 0), too_small_cells = 0
-  for label in List
-      .filled_by(outlines.size, label => label)
-      .sorted_by(label => -outlines[label].cells) {
+  for at, label in order {
+    invariant every later in at..order.size { numbers[order[later]] == 0 }
+    invariant every index in 0..spaces.size { numbers.has(index + 1) }
+
     outline = outlines[label]
     if frame.area(outline.cells) < least_area {
       too_small_cells += outline.cells
@@ -51,13 +113,45 @@ pub fn Listing.number_of(self, label: Size) -> Size { @numbers[label] }
 
 // Returns an outline for each of the answer's spaces.
 fn outlines_of(grid: Grid, answer: Answer) -> List<Outline> {
+  claim result.size == answer.spaces.size
+  claim every label, outline in result { outline.describes(grid, answer, label, past_last(grid)) }
+
   var outlines = List<Outline?>.filled(answer.spaces.size, none)
   for row in 0..grid.height {
+    invariant outlines.size == answer.spaces.size
+    invariant are_outlined(outlines, grid, answer, Cell { row, column: 0 })
+
     for column in 0..grid.width {
+      invariant outlines.size == answer.spaces.size
+      invariant are_outlined(outlines, grid, answer, Cell { row, column })
+
       cell = Cell { row, column }
+      spec before = outlines
       if answer.label_at(grid, cell) is some(label) {
         outlines[label] = with_cell(outlines[label], cell, borders_unknown(grid, cell))
+        proof adding_a_cell(before[label], outlines[label] else never, grid, answer, label, cell)
       }
+
+      prove every label, outline in outlines {
+        is_outlined(outline, grid, answer, label, Cell { row, column: column + 1 })
+      } by {
+        if not answer.has_label(grid, cell, label) {
+          skipping_cells(before[label], grid, answer, label, cell, Cell { row, column: column + 1 })
+        }
+      }
+    }
+
+    prove every label, outline in outlines {
+      is_outlined(outline, grid, answer, label, Cell { row: row + 1, column: 0 })
+    } by {
+      skipping_cells(
+        outline,
+        grid,
+        answer,
+        label,
+        Cell { row, column: grid.width },
+        Cell { row: row + 1, column: 0 },
+      )
     }
   }
 
@@ -82,6 +176,10 @@ fn with_cell(so_far: Outline?, cell: Cell, is_cut: Bool) -> Outline {
 
 // Whether the cell is on the map's edge, or shares a side with a no-data cell.
 fn borders_unknown(grid: Grid, cell: Cell) -> Bool {
+  require cell.row < grid.height, cell.column < grid.width
+
+  claim result == may_go_on(grid, cell)
+
   Cell { row, column } = cell
   row == 0
     or column == 0

@@ -29,6 +29,12 @@ claim before report.text(outcome, _, _) {
   }
 }
 
+// Nothing is saved unless the map and the options have been accepted, the outputs' paths have been
+// checked, and the audit has passed.
+claim before io.save(_, _, _) {
+  Measure.read_map returned _ and Measure.check_outputs returned _ and audit.agrees returned true
+}
+
 // Measures a map's connected green spaces with simulated workers on a faulty network.
 type Command =
   | measure(Measure)   // survey a map, from FILE or standard input

@@ -145,5 +145,7 @@ pub fn parse(text: [u8], green: GreenList) -> Raster {
 }
 
 fn use_of(class: Int, no_data: Int?, green: GreenList) -> Use {
+  claim if no_data == class { not result.is_green }
+
   if class == no_data { :no_data } else if green.has(class) { :green_class } else { :other_class }
 }

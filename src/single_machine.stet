@@ -26,7 +26,24 @@ pub fn measure(grid: Grid) -> Answer {
 }
 
 // The position in `spaces` of the one that holds this cell, or none if the cell isn't green.
-pub fn Answer.label_at(self, grid: Grid, cell: Cell) -> Size? { Size.of(@labels[grid.index(cell)]) }
+pub fn Answer.label_at(self, grid: Grid, cell: Cell) -> Size? {
+  claim every label: Int { (result == label) == @has_label(grid, cell, label) }
+
+  Size.of(@labels[grid.index(cell)])
+}
+
+// Whether the cell is on the map, and is in the space at this position in `spaces`.
+pub spec fn Answer.has_label(self, grid: Grid, cell: Cell, label: Int) -> Bool {
+  opaque
+
+  claim if result { cell.row < grid.height and cell.column < grid.width }
+
+  cell.row < grid.height
+    and cell.column < grid.width
+    and @labels.get(cell.row * grid.width + cell.column) is some(found)
+    and found == label
+    and 0 <= label <= 1 << 56
+}
 
 fn Answer.flood(edit self, grid: Grid, first: Cell) {
   var area = 0, reached = Deque<Cell>()

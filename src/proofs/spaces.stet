@@ -80,7 +80,7 @@ pub proof fn Region.color_spreads(self, color: fn(Cell) -> Int, from: Cell, to: 
   }
 }
 
-proof fn counts_add(
+pub proof fn counts_add(
   cells: [Cell],
   some_of: fn(Cell) -> Bool,
   rest: fn(Cell) -> Bool,
