@@ -79,14 +79,10 @@ pub fn Listing.new(grid: Grid, answer: Answer, frame: Frame, least_area: Hundred
 
   outlines = outlines_of(grid, answer)
   order = List.filled_by(outlines.size, label => label).sorted_by(label => -outlines[label].cells)
-  prove every later in 0..order.size {
-    every at in 0..later { order[at] != order[later] }
-  }
 
   var spaces = List<Outline>(), numbers = List<Size>.filled(outlines.size, 0), too_small_cells = 0
   for at, label in order {
     invariant every later in at..order.size { numbers[order[later]] == 0 }
-    invariant every index in 0..spaces.size { numbers.has(index + 1) }
 
     outline = outlines[label]
     if frame.area(outline.cells) < least_area {
@@ -118,11 +114,7 @@ fn outlines_of(grid: Grid, answer: Answer) -> List<Outline> {
 
   var outlines = List<Outline?>.filled(answer.spaces.size, none)
   for row in 0..grid.height {
-    invariant outlines.size == answer.spaces.size
-    invariant are_outlined(outlines, grid, answer, Cell { row, column: 0 })
-
     for column in 0..grid.width {
-      invariant outlines.size == answer.spaces.size
       invariant are_outlined(outlines, grid, answer, Cell { row, column })
 
       cell = Cell { row, column }
@@ -132,27 +124,10 @@ fn outlines_of(grid: Grid, answer: Answer) -> List<Outline> {
         proof adding_a_cell(before[label], outlines[label] else never, grid, answer, label, cell)
       }
 
-      prove every label, outline in outlines {
-        is_outlined(outline, grid, answer, label, Cell { row, column: column + 1 })
-      } by {
-        if not answer.has_label(grid, cell, label) {
-          skipping_cells(before[label], grid, answer, label, cell, Cell { row, column: column + 1 })
-        }
-      }
+      proof passing_a_cell(before, outlines, grid, answer, cell)
     }
 
-    prove every label, outline in outlines {
-      is_outlined(outline, grid, answer, label, Cell { row: row + 1, column: 0 })
-    } by {
-      skipping_cells(
-        outline,
-        grid,
-        answer,
-        label,
-        Cell { row, column: grid.width },
-        Cell { row: row + 1, column: 0 },
-      )
-    }
+    proof ending_a_row(outlines, grid, answer, row)
   }
 
   outlines.map(outline => outline else panic("every space has a cell"))

@@ -162,7 +162,7 @@ proof fn shapes_are_spaces(assembly: Assembly, joined: Joined) {
   } by {
     // The walk from one cell to the other goes by way of their root.
     root = pieces[assembly.joiner.root(owners[a])].first
-    root_connects(assembly, a, owners[a])
+    root_connects(assembly, a, owners[a])  // This is the first leg, walked backwards.
     region.connects_back(root, a)
     region.connects_through(a, root, b)
   }

@@ -26,12 +26,6 @@ proof fn skipping_cells(
   }
 
   claim is_outlined(so_far, grid, answer, label, next)
-
-  count_same(
-    grid.all_cells(),
-    cell => is_in(grid, answer, label, end, cell),
-    cell => is_in(grid, answer, label, next, cell),
-  )
 }
 
 proof fn adding_a_cell(
@@ -48,11 +42,51 @@ proof fn adding_a_cell(
   claim grown.describes(grid, answer, label, Cell { ..added, column: added.column + 1 })
 
   next = Cell { ..added, column: added.column + 1 }
-  count_range(grid.all_cells(), cell => is_in(grid, answer, label, added, cell))
   counts_add(
     grid.all_cells(),
     cell => is_in(grid, answer, label, added, cell),
     cell => cell == added,
     cell => is_in(grid, answer, label, next, cell),
   )
+}
+
+proof fn passing_a_cell(
+  before: [Outline?],
+  after: [Outline?],
+  grid: Grid,
+  answer: Answer,
+  cell: Cell,
+) {
+  next = Cell { ..cell, column: cell.column + 1 }
+
+  require cell.column < grid.width, after.size == before.size
+  require are_outlined(before, grid, answer, cell)
+  require every label, outline in after {
+    if answer.has_label(grid, cell, label) {
+      is_outlined(outline, grid, answer, label, next)
+    } else {
+      outline == before[label]
+    }
+  }
+
+  claim are_outlined(after, grid, answer, next)
+
+  prove every label, outline in after { is_outlined(outline, grid, answer, label, next) } by {
+    if not answer.has_label(grid, cell, label) {
+      skipping_cells(outline, grid, answer, label, cell, next)
+    }
+  }
+}
+
+proof fn ending_a_row(outlines: [Outline?], grid: Grid, answer: Answer, row: Size) {
+  end = Cell { row, column: grid.width }
+  next = Cell { row: row + 1, column: 0 }
+
+  require row < grid.height, are_outlined(outlines, grid, answer, end)
+
+  claim are_outlined(outlines, grid, answer, next)
+
+  prove every label, outline in outlines { is_outlined(outline, grid, answer, label, next) } by {
+    skipping_cells(outline, grid, answer, label, end, next)
+  }
 }
