@@ -53,5 +53,4 @@
   no spaces, and its classes have up to ten digits too.
 - A cell size of 0 or less is refused in the same words as one that looks like degrees.
 - A coordinate that rounds to zero is printed as `0.00`, with no sign.
-- `--min-area` goes up to about 9e16, which is far more than the Earth's surface. A symbol map refuses
-  it even if it's 0.
+- A symbol map refuses `--min-area` even if it's 0.

@@ -61,6 +61,26 @@ fn Length.units(self, places: Size) -> Integer {
   if @is_negative { size.neg() } else { size }
 }
 
+// An area that's asked for, which may be larger than any map's.
+pub type LeastArea { pub readonly hundredths: Hundredths }
+
+pub LeastArea is FromText {
+  misfit = "must be a number from 0 up, with at most two decimals"
+
+  fn read(text: Str) -> LeastArea? {
+    area = Length.read(text) catch _ { return none }
+    if (area.is_negative and not area.digits.is_empty()) or area.power < -2 { return none }
+
+    // No space reaches 10^25 square meters, so all such areas list the same: nothing.
+    if area.digits.size + area.power > 25 { return LeastArea { hundredths: i128.max_value() } }
+    LeastArea { hundredths: area.units(2).to_i128() else panic("27 digits fit") }
+  }
+}
+
+pub LeastArea is Shown {
+  fn text(self) -> Text { decimal.text(@hundredths, 2) }
+}
+
 // Every field is a length in one small unit.
 pub type Frame { west: Integer, south: Integer, cell: Integer, meter: Integer }
 

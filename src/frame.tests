@@ -68,3 +68,12 @@ expect CellSize.read(
 
 expect CellSize.read(each("10000.00000000000000000001", "1e99999999999")) fails :too_large
 expect CellSize.read("1.000000000000000000001") fails :too_many_places
+
+fn least(text: Str) -> Hundredths? { LeastArea.read(text)?.hundredths }
+
+expect least(each("0", "0.00", "-0")) == 0
+expect least(each("300.5", "300.50")) == 30_050
+expect least(each("", "-0.01", "1.005", "1e-3", "ten")) is none
+
+expect least(each("9".repeat(25), "9".repeat(50), "1e999999999")) is some(hundredths)
+  and hundredths > frame_at("0", :corner, "10000").area(1 << 56)

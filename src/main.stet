@@ -7,6 +7,7 @@ import ./audit
 import ./city { City }
 import ./classes { GreenList }
 import ./cluster { WorkerCount }
+import ./frame { LeastArea }
 import ./label_raster
 import ./land { Grid, Side }
 import ./listing { Listing }
@@ -43,7 +44,7 @@ type Command =
 data Measure {
   file: cli.File?,
   green: GreenList?,         // a raster's green classes, such as 10,41-43
-  min_area: Area?,           // the least area that a raster lists, which is 0 by default
+  min_area: LeastArea?,      // the least area that a raster lists, which is 0 by default
   workers: WorkerCount = 8,  // how many workers there are
   memory: Memory = 9000,     // each worker's memory for one tile
   time: Time = 25ms,         // each worker's time for one tile
@@ -57,8 +58,6 @@ data Measure {
   csv: cli.File?,            // save a raster's table of spaces
   labels: cli.File?,         // save a raster that has each cell's space
 }
-
-type Area = Decimal(2) where it >= 0, "must be 0 or more"
 
 data CityOptions {
   width: Side = 768,   // in cells
@@ -202,7 +201,8 @@ fn measure(options: Measure) -> u8 {
   })
 
   answer = single_machine.measure(grid)
-  listing = header.map(it => Listing.new(grid, answer, it.frame, options.min_area?.units else 0))
+  listing =
+    header.map(it => Listing.new(grid, answer, it.frame, options.min_area?.hundredths else 0))
   text = audited_report(grid, answer, outcome, tally, listing)
 
   var exit_code: u8 = 0
