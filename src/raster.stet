@@ -145,7 +145,8 @@ pub fn parse(text: [u8], green: GreenList) -> Raster {
 }
 
 fn use_of(class: Int, no_data: Int?, green: GreenList) -> Use {
-  claim if no_data == class { not result.is_green }
+  claim result.is_green == (green.has(class) and no_data != class)
+  claim (result == :no_data) == (no_data == class)
 
   if class == no_data { :no_data } else if green.has(class) { :green_class } else { :other_class }
 }
