@@ -53,4 +53,7 @@
   no spaces, and its classes have up to ten digits too.
 - A cell size of 0 or less is refused in the same words as one that looks like degrees.
 - A coordinate that rounds to zero is printed as `0.00`, with no sign.
-- A symbol map refuses `--min-area` even if it's 0.
+- `--min-area` may have an exponent or extra zeros, as in `1e4` or `2.500`. A symbol map refuses it
+  even if it's 0.
+- With a raster, an output's path that can't be followed, such as a loop of links, is a failed save.
+  With a symbol map it's a refusal.

@@ -2,7 +2,8 @@
 
 Measures every connected green space in a land-use grid, with simulated workers on a faulty network.
 Tiles that are too demanding are quartered, and a collector stitches together the tiles of all sizes.
-It prints each green space's area and the final patchwork.
+It prints each green space's area and the final patchwork. The map may be drawn in symbols, or be a
+GIS's raster, whose spaces can be saved for that GIS.
 
 ## Running it
 `stet build` writes the program to tmp/main.
@@ -12,7 +13,7 @@ It prints each green space's area and the final patchwork.
     tmp/main measure tmp/city.txt --trace --loss 30 --stalls 20 | grep "it's late"
     tmp/main measure --help                               # workers, allowances, faults and seed
 
-A map has a line for each row and a symbol for each cell: `p` park, `w` woods, `#` building,
+A symbol map has a line for each row and a symbol for each cell: `p` park, `w` woods, `#` building,
 `.` street or `~` water. Parks and woods are green. Areas are in cells, and a space or a tile is
 listed at its first cell in reading order, counting from 0 at the top left.
 
@@ -37,9 +38,48 @@ listed at its first cell in reading order, counting from 0 at the top left.
     messages: 18 sent, 2 lost, 0 repeated, 0 stalled
     areas and connections match a single machine's
 
-It exits with 2 for a bad map or option, and 3 if the picture can't be saved. A city of 100 million
+It exits with 2 for a bad map or option, and 3 if a file can't be saved. A city of 100 million
 cells takes about 5 seconds and 1 GB. Each green space adds about 270 bytes, so a checkerboard of 4
 million cells takes 570 MB.
+
+## Rasters
+A map whose first word is `ncols` is an Esri ASCII raster, in meters. Its header has `ncols`, `nrows`,
+`xllcorner` or `xllcenter`, `yllcorner` or `yllcenter`, `cellsize` (0.01 to 10000) and perhaps
+`NODATA_value`, in that order. A whole number follows for each cell, northern row first.
+
+    $ cat town.asc
+    ncols 3
+    nrows 2
+    xllcorner 500
+    yllcorner 200
+    cellsize 10
+    NODATA_value -9
+    10 10 50
+    -9 50 41
+    $ tmp/main measure town.asc --green 10,41-43 --min-area 150 --csv spaces.csv --labels spaces.asc
+    Green spaces, largest first
+    space  cells      m2    west   south    east   north  cut
+        1      2  200.00  500.00  210.00  520.00  220.00  yes
+    ...
+    green spaces: 1, with 2 of the map's 6 cells
+    too small to list: 1, with 1 of the map's 6 cells
+    cells with no data: 1
+    ...
+
+Areas and edges are worked out exactly, and then rounded to two decimals, halves away from zero. A
+space is `cut` if it reaches the map's edge or shares a side with a no-data cell, so that the real
+one may be larger.
+
+- `--green LIST` is required, and says which classes are green. A no-data cell never is.
+- `--min-area M2` leaves out each space whose `m2` is below it.
+- `--csv PATH` saves the table.
+- `--labels PATH` saves a raster in which each cell has its listed space's number, -1 for no data,
+  or else 0.
+- `--picture PATH` shows only the listed spaces as green, and leaves no data blank.
+
+`city --raster` prints the made-up city with classes 1 to 5 for `p w # . ~`, so survey it with
+`--green 1-2`. At 100 million cells, with the CSV and labels, that takes about 10 seconds and 1.3 GB.
+Random specks of that size, with 13 million spaces and all three files, take a minute and 5.3 GB.
 
 ## The nodes
 - The **dispatcher** (src/dispatcher.stet) starts with the whole map as one tile. It resends each
@@ -52,6 +92,9 @@ million cells takes 570 MB.
 
 The **network** (src/network.stet) loses, repeats, delays and reorders messages, and stalls single
 routes for up to 2 seconds at a time.
+
+The collector doesn't know single cells. So a raster's table, its labels and any picture come from
+the flood fill that the collector's spaces are checked against.
 
 ## How sure it is
 **Proved,** for every map and every option, whatever the network does:
@@ -72,16 +115,22 @@ routes for up to 2 seconds at a time.
 - A survey never stops with a cell uncovered. Each cell that doesn't count yet is in a tile that's
   waiting or running, tiles only wait while a job is running, and each running job has a follow-up
   to come.
+- Each number in a raster's listing belongs to just one of the flood fill's spaces. It has that
+  space's count of cells, its outermost rows and columns, and whether it's cut. The label that's
+  chosen for a cell is that number just when the cell is in that space.
+- Nothing is saved once the map or an option has been refused. Every file's save has been tried
+  before the report is printed, unless there's a trace.
 
 **Where the proofs stop:**
 - They don't show that a survey ends, which depends on the network's luck, or that it can't panic on
   a bad index or an overflow.
-- They start from the grid that was read, and end at the collector's findings. Reading the map and
-  the options, and printing the findings, are outside them.
+- They start from the grid that was read, and end at the collector's findings and a raster's
+  listing. Reading the map and the options, turning cells into meters, and writing out the report
+  and the files are outside them.
 
 **Checked on every run:** the areas equal those of a flood fill of the whole map, each tile's shapes
 are in the spaces that it finds, and those shapes add up to each space. If not, the program panics.
-It's proved that no report is written unless this check has passed. The check and the flood fill are
+It's proved that no report or file is written unless this check has passed. The check and the flood fill are
 themselves only tested.
 
 **Only tested:**
@@ -94,7 +143,11 @@ themselves only tested.
 - That a seed repeats its run. The compiler does check that the simulation uses no clock and no
   outside randomness.
 - Reading the map and the options, the network's fault rates, the order and wording of the report,
-  the trace, the picture, that the picture never replaces the map, and the made-up cities.
+  the trace, the picture, that no file replaces the map or another output, and the made-up cities.
+- A raster's areas and coordinates, against exact fractions, and which spaces are listed, in what
+  order.
+- That a raster's table, CSV and labels don't depend on the workers, allowances, faults or seed, and
+  that its trace and patchwork are those of a symbol map with the same green.
 
 The tests include an adversary that delivers, repeats and loses messages and rings alarms in any
 order.
