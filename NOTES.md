@@ -1,22 +1,25 @@
 # Notes
 
 ## Open questions about the spec
-- **Are a length's 20 decimal places counted before or after its exponent?** Here they're counted as
-  written, before it. So `-5.6843418860808015e-14` is read exactly, and a 21st digit after the point
-  is refused even if it's 0.
+- **Should `--min-tile` also keep a small tile whole when its worker gives up on it?** The ticket
+  keeps one whole whenever its job "comes to nothing". But rule 4 says that a tile over a worker's
+  allowance is quartered, and one that no worker can afford would be assigned forever, against rule 5.
+  So here only a silence leaves a small tile whole. One that's given up for memory or time is
+  quartered, traced and counted as any other is, even if a faster worker could have done it.
 
 ## Rules that must always hold
 1. The accepted tiles cover every cell of the map exactly once. A tile and its quarters never both
    count, and nor does a result that arrives twice.
 2. Every green space has the area and the connections that a single machine would find.
 3. Shapes that touch only at a corner stay separate, inside a tile and across tile boundaries.
-4. A tile that's over a worker's memory or time allowance is quartered and reassigned, and its
-   quarters hold all of its cells.
+4. A tile that's over a worker's memory or time allowance is quartered and reassigned, whatever
+   `--min-tile` is, and its quarters hold all of its cells.
 5. The survey finishes, however the network loses, repeats, delays or reorders messages, so long as
    some get through.
 6. The same map, options and seed give the same run.
 7. Each listed number labels exactly its own space's cells, whose count and edges are the table's.
-8. A raster's table, CSV and labels never depend on the workers, allowances, faults or seed.
+8. The table of green spaces, the CSV and the labels never depend on the workers, allowances, faults,
+   seed or `--min-tile`.
 9. A raster has the same trace and patchwork as a symbol map with the same green cells, whatever the
    least area.
 10. A no-data cell is never green.
@@ -25,10 +28,11 @@
 ## Other rules that a user would notice
 - A late result for a quartered tile counts if no part of that tile has been accepted yet, and its
   quarters are then dropped.
-- A tile that nobody hears about is quartered too. Nodes don't crash.
+- A tile that nobody hears about is quartered too, unless neither of its sides is over `--min-tile`.
+  Then it's assigned again whole, at once, to the worker that has been idle longest. Nodes don't crash.
 - Only assignments are resent, so heavy loss is slow: about a million messages a tile at 99%.
 - With an odd side, the top or left quarters get the extra row or column. A tile that's one cell wide
-  or high is halved, and a single cell is assigned again as it is.
+  or high is halved.
 - An allowance too small for one cell (33 bytes, 84us) is refused, and so is a loss of 100%, since
   the survey could never finish.
 - After a silence, the dispatcher waits at least twice as long for later jobs as it did for that one.
@@ -51,6 +55,8 @@
   written. Lines in the labels and the CSV end with LF.
 - `ncols`, `nrows` and classes are plain digits, so `1.0`, `1e3` and `+1` are refused. `--green` takes
   no spaces, and its classes have up to ten digits too.
+- A length's 20 decimal places are counted as written, before its exponent. So
+  `-5.6843418860808015e-14` is read exactly, and a 21st digit after the point is refused even if it's 0.
 - A cell size of 0 or less is refused in the same words as one that looks like degrees.
 - A coordinate that rounds to zero is printed as `0.00`, with no sign.
 - `--min-area` may have an exponent or extra zeros, as in `1e4` or `2.500`. A symbol map refuses it
