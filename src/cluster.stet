@@ -4,7 +4,7 @@ import ./collector { Collector }
 import ./dispatcher { Dispatcher }
 import ./land { Grid }
 import ./protocol { Alarm, Job, Message, Outbox }
-import ./tiles { Cell }
+import ./tiles { Cell, MinTile }
 import ./worker { Worker }
 
 pub type WorkerCount = Int where 1 <= it <= 1 << 56, "must be from 1 to 2^56"
@@ -49,6 +49,7 @@ pub fn Cluster.start(
   workers: WorkerCount,
   allowance: Allowance,
   interval: Duration,
+  min_tile: MinTile,
   edit outbox: Outbox,
 ) -> Cluster {
   claim result.is_true_of(grid)
@@ -58,7 +59,7 @@ pub fn Cluster.start(
   }
 
   Cluster {
-    dispatcher: Dispatcher.start(grid.whole(), workers, interval, edit outbox),
+    dispatcher: Dispatcher.start(grid.whole(), workers, interval, min_tile, edit outbox),
     collector: Collector.new(grid),
     allowance,
   }

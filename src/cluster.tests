@@ -2,7 +2,7 @@
 // time, and ring any alarm early or late.
 import random
 import ./protocol { Decision }
-import ./samples { Speckled, expect_right, fits }
+import ./samples { SmallSide, Speckled, expect_right, fits }
 
 type Move = deliver(u8) | deliver_a_copy(u8) | lose(u8) | ring(u8)
 type FewWorkers = Int where 1 <= it <= 4
@@ -11,10 +11,10 @@ type TightMemory = Int where 33 <= it <= 2000
 // The outbox is never emptied, so it holds whatever is still under way.
 type Game { grid: Grid, allowance: Allowance, cluster: Cluster, pending: Outbox }
 
-fn Game.new(grid: Grid, workers: WorkerCount, memory: TightMemory) -> Game {
+fn Game.new(grid: Grid, workers: WorkerCount, memory: TightMemory, min_tile: MinTile = 1) -> Game {
   var pending = Outbox {}
   allowance = Allowance { memory, time: 1ms }
-  cluster = Cluster.start(grid, workers, allowance, 1s, edit pending)
+  cluster = Cluster.start(grid, workers, allowance, 1s, min_tile, edit pending)
   Game { grid, allowance, cluster, pending }
 }
 
@@ -54,15 +54,17 @@ test "whatever the adversary does first, the survey ends right" (
   map: Speckled,
   workers: FewWorkers,
   memory: TightMemory,
+  min_tile: SmallSide,
   moves: List<Move>,
 ) {
-  var game = Game.new(map.grid(), workers, memory)
+  var game = Game.new(map.grid(), workers, memory, each(1, min_tile))
   for move in moves { game.play(move) }
   game.finish()
 }
 
 test "after a long blackout, the survey still ends right" {
-  var game = Game.new(Speckled { width: 7, height: 5, green: 6, seed: 1 }.grid(), each(1, 4), 600)
+  grid = Speckled { width: 7, height: 5, green: 6, seed: 1 }.grid()
+  var game = Game.new(grid, each(1, 4), 600, each(1, 4))
   for _ in 0..5000 {
     game.play(:lose(0))
     game.play(:ring(0))

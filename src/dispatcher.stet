@@ -1,10 +1,11 @@
 // The rules that the dispatcher follows. It hands out tiles, and quarters those that come to
-// nothing. It may act on stale news, which wastes work but can't spoil the collector's answer.
+// nothing, except a small one that it just hasn't heard about. It may act on stale news, which
+// wastes work but can't spoil the collector's answer.
 import ./allowance { Excess }
 import ./protocol { Cause, Job, Outbox }
 import ./rota { Rota }
 import ./tile_set { TileSet }
-import ./tiles { Cell, Tile }
+import ./tiles { Cell, MinTile, Tile }
 
 // How many intervals a job gets on a healthy network before it's given up for lost.
 const least_patience = 3.0
@@ -12,6 +13,7 @@ const least_patience = 3.0
 // A tile that's called off stays in `waiting`, and is passed over when its turn comes.
 pub type Dispatcher {
   interval: Duration,              // between follow-ups of a job
+  min_tile: MinTile,               // a tile with no side longer than this is small
   patience: F64 = least_patience,  // how many intervals a job that starts now will be given
   in_hand: TileSet,                // the tiles that are waiting for a worker, or have one
   waiting: List<Tile>,             // the last is assigned first, which keeps the list short
@@ -63,6 +65,10 @@ pub spec fn Dispatcher.has_quartered(self, before: Dispatcher, whole: Tile) -> B
   }
 }
 
+pub spec fn Dispatcher.has_same_tiles(self, before: Dispatcher) -> Bool {
+  every tile: Tile { @has(tile) == before.has(tile) }
+}
+
 pub proof fn Dispatcher.is_idle_when_done(self) {
   require @is_working(), every job: Job { not @runs(job) }
 
@@ -74,6 +80,7 @@ pub fn Dispatcher.start(
   whole: Tile,
   workers: Size,
   interval: Duration,
+  min_tile: MinTile,
   edit outbox: Outbox,
 ) -> Dispatcher {
   require workers >= 1, interval > 0s
@@ -87,7 +94,14 @@ pub fn Dispatcher.start(
 
   var in_hand = TileSet.new()
   in_hand.add(whole)
-  var dispatcher = Dispatcher { interval, in_hand, waiting: [whole], idle: Rota.new(workers) }
+  var dispatcher = Dispatcher {
+    interval,
+    min_tile,
+    in_hand,
+    waiting: [whole],
+    idle: Rota.new(workers),
+  }
+
   dispatcher.assign_waiting(edit outbox)
   dispatcher
 }
@@ -114,7 +128,7 @@ pub fn Dispatcher.on_give_up(edit self, job: Job, excess: Excess, edit outbox: O
     :time => :time
   }
 
-  @quarter(job, cause, edit outbox)
+  @reassign(job, cause, edit outbox)
 }
 
 pub fn Dispatcher.on_follow_up(edit self, job: Job, edit outbox: Outbox) {
@@ -134,7 +148,7 @@ pub fn Dispatcher.on_follow_up(edit self, job: Job, edit outbox: Outbox) {
 
   // Without backing off, a bad network would shred the whole map into single cells.
   @patience = max(@patience, watch.patience * 2.0)
-  @quarter(job, :silence, edit outbox)
+  @reassign(job, :silence, edit outbox)
 }
 
 // The tile may be one that was quartered, and then work on its parts is called off.
@@ -161,11 +175,17 @@ pub fn Dispatcher.on_counted(edit self, counted: Tile, edit outbox: Outbox) {
   @assign_waiting(edit outbox)
 }
 
-// A single cell has no quarters, so it's just assigned again.
-fn Dispatcher.quarter(edit self, job: Job, cause: Cause, edit outbox: Outbox) {
+// Hands out a job's tile again, whole or in quarters. Even a small tile is quartered if its worker
+// gave up, since it might never fit the allowance, and then the survey couldn't finish.
+fn Dispatcher.reassign(edit self, job: Job, cause: Cause, edit outbox: Outbox) {
   proved require @runs(job)
 
-  claim @has_quartered(old self, job.tile)
+  claim if cause == :silence and job.tile.is_small(@min_tile) {
+    @has_same_tiles(old self)
+  } else {
+    @has_quartered(old self, job.tile)
+  }
+
   claim if @runs(job) { is_sent(job, outbox) }
   claim every cell: Cell {
     if (old self).has_cell(cell) { @has_cell(cell) }
@@ -175,10 +195,11 @@ fn Dispatcher.quarter(edit self, job: Job, cause: Cause, edit outbox: Outbox) {
   claim if (old self).is_working() { @is_working() }
 
   @release(job.tile)
-  quarters = job.tile.quarters()
-  if quarters.size > 1 { outbox.record(:quartered(job.tile, cause)) }
-  for quarter in quarters { @in_hand.add(quarter) }
-  @waiting.append(quarters.reversed())
+  stays_whole = cause == :silence and job.tile.is_small(@min_tile)
+  parts: List<Tile> = if stays_whole { [job.tile] } else { job.tile.quarters() }
+  if parts.size > 1 { outbox.record(:quartered(job.tile, cause)) }
+  for part in parts { @in_hand.add(part) }
+  @waiting.append(parts.reversed())
   @assign_waiting(edit outbox)
 }
 
@@ -189,7 +210,7 @@ fn Dispatcher.release(edit self, tile: Tile) {
 }
 
 fn Dispatcher.assign_waiting(edit self, edit outbox: Outbox) {
-  claim every tile: Tile { @has(tile) == (old self).has(tile) }
+  claim @has_same_tiles(old self)
   claim @has_sent_new_jobs(old self, outbox) and only_assigns(old outbox, outbox)
   claim @is_working()
 

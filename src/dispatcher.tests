@@ -5,9 +5,9 @@ fn quarter_job(number: Size, worker: Size, quarter: Size) -> Job {
   Job { number, worker, tile: map.quarters()[quarter] }
 }
 
-fn started(whole: Tile, workers: Size) -> Dispatcher {
+fn started(whole: Tile, workers: Size, min_tile: MinTile = 1) -> Dispatcher {
   var outbox = Outbox {}
-  dispatcher = Dispatcher.start(whole, workers, 1s, edit outbox)
+  dispatcher = Dispatcher.start(whole, workers, 1s, min_tile, edit outbox)
   job = Job { ..first_job, tile: whole }
   expect outbox == Outbox {
     messages: [:assign(job)],
@@ -34,9 +34,9 @@ fn Dispatcher.wait_out(edit self, job: Job) -> Int {
   resends
 }
 
-test "a tile that a worker gives up on is quartered once, and its quarters take turns" {
+test "even a small tile that's given up is quartered, just once, and its quarters take turns" {
   (excess, cause) = each((Excess.memory, Cause.memory), (Excess.time, Cause.time))
-  var dispatcher = started(map, 2)
+  var dispatcher = started(map, 2, each(1, 8))
   expect outbox_of(outbox => dispatcher.on_give_up(first_job, excess, edit outbox)).decisions
     == [:quartered(map, cause), :assigned(quarter_job(1, 1, 0)), :assigned(quarter_job(2, 0, 1))]
   expect outbox_of(outbox => dispatcher.on_give_up(first_job, excess, edit outbox)) == Outbox {}
@@ -52,7 +52,7 @@ test "a tile that a worker gives up on is quartered once, and its quarters take 
 }
 
 test "a silent tile is quartered, and its quarters are given twice as long" {
-  var dispatcher = started(map, 2)
+  var dispatcher = started(map, 2, each(1, 7))
   expect dispatcher.wait_out(first_job) == 2
   expect dispatcher.wait_out(quarter_job(1, 1, 0)) == 5
 }
@@ -72,6 +72,19 @@ test "a silent single cell goes to the next worker, and the old job's news is ig
   expect outbox_of(outbox => dispatcher.on_follow_up(old_job, edit outbox)) == Outbox {}
   expect outbox_of(outbox => dispatcher.on_give_up(old_job, :time, edit outbox)) == Outbox {}
   expect dispatcher.wait_out(Job { number: 1, worker: 1, tile: cell }) == 5
+}
+
+test "a silent small tile goes whole to the next worker, who is given twice as long" {
+  var dispatcher = started(map, 2, each(8, 1_000_000))
+  for _ in 0..2 {
+    _ = outbox_of(outbox => dispatcher.on_follow_up(first_job, edit outbox))
+  }
+
+  next = Job { number: 1, worker: 1, tile: map }
+  expect outbox_of(outbox => dispatcher.on_follow_up(first_job, edit outbox)).decisions
+    == [:assigned(next)]
+  expect outbox_of(outbox => dispatcher.on_give_up(first_job, :time, edit outbox)) == Outbox {}
+  expect dispatcher.wait_out(next) == 5
 }
 
 test "patience falls again as tiles are counted" {
@@ -97,9 +110,15 @@ test "a late parent that counts shortens patience once, however many jobs it cal
 type News = given_up | silent | counted
 data Step { news: News, pick: u8 }
 type FewWorkers = Int where 1 <= it <= 9
+type FewCells = Int where 1 <= it <= 9
 
 // What README.md and NOTES.md say of the dispatcher. `given` has the patience for each job.
-type Model { unsettled: List<Tile> = [map], patience: F64 = 3.0, given: List<F64> = [3.0] }
+type Model {
+  min_tile: Int,
+  unsettled: List<Tile> = [map],
+  patience: F64 = 3.0,
+  given: List<F64> = [3.0],
+}
 
 fn Model.hear(edit self, news: News, job: Job, jobs: [Job]) {
   if news == :counted {
@@ -107,8 +126,11 @@ fn Model.hear(edit self, news: News, job: Job, jobs: [Job]) {
     @unsettled.retain(tile => not job.tile.encloses(tile))
     @patience = max(@patience * 15.0 / 16.0, 3.0)
   } else if @is_running(job, jobs) {
-    @unsettled.retain(tile => tile != job.tile)
-    @unsettled.append(job.tile.quarters())
+    if news == :given_up or max(job.tile.width(), job.tile.height()) > @min_tile {
+      @unsettled.retain(tile => tile != job.tile)
+      @unsettled.append(job.tile.quarters())
+    }
+
     if news == :silent { @patience = max(@patience, 2.0 * @given[job.number]) }
   }
 }
@@ -123,10 +145,11 @@ fn jobs_in(outbox: Outbox) -> List<Job> {
 
 test "whatever the news, patience follows its rule and no worker is idle while a tile waits" (
   workers: FewWorkers,
+  min_tile: FewCells,
   steps: List<Step>,
 ) {
-  var outbox = Outbox {}, model = Model {}
-  var dispatcher = Dispatcher.start(map, workers, 1s, edit outbox)
+  var outbox = Outbox {}, model = Model { min_tile }
+  var dispatcher = Dispatcher.start(map, workers, 1s, min_tile, edit outbox)
   var jobs = jobs_in(outbox)
   for step in steps {
     job = jobs[Int(step.pick) % jobs.size]

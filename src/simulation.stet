@@ -6,9 +6,15 @@ import ./instant { Instant }
 import ./land { Grid }
 import ./network { Faults, Network, Traffic }
 import ./protocol { Alarm, Decision, Job, Message, Outbox }
-import ./tiles { Cell, times_covered }
+import ./tiles { Cell, MinTile, times_covered }
 
-pub data Setup { workers: WorkerCount, allowance: Allowance, faults: Faults, seed: Int }
+pub data Setup {
+  workers: WorkerCount,
+  allowance: Allowance,
+  faults: Faults,
+  seed: Int,
+  min_tile: MinTile = 1,
+}
 
 // `covered_at` is when the collector accepted its last tile.
 pub data Outcome { findings: Findings, covered_at: Instant, traffic: Traffic }
@@ -36,8 +42,9 @@ pub fn run(grid: Grid, setup: Setup, on_decision: fn(Instant, Decision)) -> Outc
 
   var outbox = Outbox {}, agenda = Agenda {}, now = instant.start, covered_at = instant.start
   var net = Network.new(setup.faults, setup.seed)
+  interval = follow_up_interval(setup)
   var nodes =
-    Cluster.start(grid, setup.workers, setup.allowance, follow_up_interval(setup), edit outbox)
+    Cluster.start(grid, setup.workers, setup.allowance, interval, setup.min_tile, edit outbox)
   loop {
     invariant nodes.is_true_of(grid) and outbox.is_true_of(grid) and agenda.is_true_of(grid)
     invariant nodes.backs(outbox) and agenda.is_backed_by(nodes.collector)

@@ -1,6 +1,6 @@
 import tasks
 import ./network { Delay, Percent }
-import ./samples { Speckled, ample, bytes_for, expect_right, fits, grid_of, time_for }
+import ./samples { SmallSide, Speckled, ample, bytes_for, expect_right, fits, grid_of, time_for }
 import ./tiles { Tile }
 
 const perfect = Faults { loss: 0, repeats: 0, stalls: 0, delay: 0s }
@@ -15,26 +15,35 @@ fn traced(grid: Grid, setup: Setup) -> (Outcome, List<(Instant, Decision)>) {
   (outcome, trace)
 }
 
-// The worker that a tile was last given to.
-fn worker_of(tile: Tile, trace: [(Instant, Decision)]) -> Size {
+fn is_small(tile: Tile, setup: Setup) -> Bool { max(tile.width(), tile.height()) <= setup.min_tile }
+
+// The workers that a tile was given to, in order. Only a small tile is given out twice.
+fn workers_of(tile: Tile, setup: Setup, trace: [(Instant, Decision)]) -> List<Size> {
   workers = trace.filter_map(((_, decision)) => {
     if decision is :assigned(job) and job.tile == tile { job.worker } else { none }
   })
 
-  // Only a single cell is given out twice, and any worker can afford that.
-  expect workers.size == 1 or tile.area() == 1
-  workers.last() else panic("the tile was assigned")
+  expect workers.size == 1 or is_small(tile, setup)
+  workers
+}
+
+// The result that counts may be a late one, from any worker that had the tile.
+fn was_affordable(grid: Grid, tile: Tile, setup: Setup, trace: [(Instant, Decision)]) -> Bool {
+  workers_of(tile, setup, trace).any(worker => fits(grid, tile, setup.allowance, worker))
 }
 
 // Judges each tile by the speed of the worker that had it.
-fn expect_allowance_kept(grid: Grid, allowance: Allowance, trace: [(Instant, Decision)]) {
+fn expect_setup_kept(grid: Grid, setup: Setup, trace: [(Instant, Decision)]) {
   for (_, decision) in trace {
     match decision {
-      :accepted(tile) => expect fits(grid, tile, allowance, worker_of(tile, trace))
-      :quartered(tile, :memory) => expect bytes_for(grid, tile) > allowance.memory
-      :quartered(tile, :time) =>
-        expect time_for(grid, tile, worker_of(tile, trace)) > allowance.time
-      :quartered(_, :silence) | :assigned(_) | :dropped(_, _) => {}
+      :accepted(tile) => expect was_affordable(grid, tile, setup, trace)
+      :quartered(tile, :memory) => expect bytes_for(grid, tile) > setup.allowance.memory
+      :quartered(tile, :time) => {
+        worker = workers_of(tile, setup, trace).last() else panic("the tile was assigned")
+        expect time_for(grid, tile, worker) > setup.allowance.time
+      }
+      :quartered(tile, :silence) => expect not is_small(tile, setup)
+      :assigned(_) | :dropped(_, _) => {}
     }
   }
 }
@@ -54,10 +63,12 @@ test "on a perfect network, just the tiles over the allowance are quartered" (
   map: Speckled,
   memory: Amount,
   micros: Amount,
+  min_tile: SmallSide,
 ) {
   grid = map.grid()
   allowance = Allowance { memory, time: 1us * micros }
-  outcome = run(grid, Setup { workers: 1, allowance, faults: perfect, seed: 0 }, (_, _) => {})
+  setup = Setup { workers: 1, allowance, faults: perfect, seed: 0, min_tile: each(1, min_tile) }
+  outcome = run(grid, setup, (_, _) => {})
   expect outcome.findings.tiles
     == largest_tiles_that_fit(grid, grid.whole(), allowance).sorted_by(tile => tile.first_cell())
 }
@@ -69,22 +80,25 @@ test "on any network, the survey ends right, and no tile over the allowance coun
   micros: Amount,
   weather: Weather,
   seed: Int,
+  min_tile: SmallSide,
 ) {
   grid = map.grid()
   allowance = Allowance { memory, time: 1us * micros }
   Weather { loss, repeats, stalls, delay } = weather
   faults = Faults { loss, repeats, stalls, delay }
-  (outcome, trace) = traced(grid, Setup { workers, allowance, faults, seed })
+  setup = Setup { workers, allowance, faults, seed, min_tile: each(1, min_tile) }
+  (outcome, trace) = traced(grid, setup)
   expect_right(grid, outcome.findings)
-  expect_allowance_kept(grid, allowance, trace)
-  expect outcome.findings.tiles.all(tile => fits(grid, tile, allowance, worker_of(tile, trace)))
+  expect_setup_kept(grid, setup, trace)
+  expect outcome.findings.tiles.all(tile => was_affordable(grid, tile, setup, trace))
 }
 
 test "a slow worker gives up on tiles that the fastest could do" {
   allowance = Allowance { memory: 1 << 20, time: 600us }
   faults = each(perfect, stormy)
-  (_, trace) = traced(town(), Setup { workers: each(2, 4, 9), allowance, faults, seed: 1 })
-  expect_allowance_kept(town(), allowance, trace)
+  setup = Setup { workers: each(2, 4, 9), allowance, faults, seed: 1, min_tile: each(1, 16) }
+  (_, trace) = traced(town(), setup)
+  expect_setup_kept(town(), setup, trace)
   expect trace.any(((_, decision)) => {
     decision is :quartered(tile, :time) and fits(town(), tile, allowance, 0)
   })
@@ -101,10 +115,8 @@ test "the survey ends right at the extremes of the allowance and the faults" {
     Faults { ..stormy, repeats: 100, stalls: 100 },
     Faults { ..stormy, delay: Duration.from_ms(Int.max_value()) },
   )
-  expect_right(
-    grid,
-    run(grid, Setup { workers: 5, allowance, faults, seed: 1 }, (_, _) => {}).findings,
-  )
+  setup = Setup { workers: 5, allowance, faults, seed: 1, min_tile: each(1, 2, 1_000_000) }
+  expect_right(grid, run(grid, setup, (_, _) => {}).findings)
 }
 
 test "the survey outlasts the longest Duration" {

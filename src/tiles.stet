@@ -11,6 +11,9 @@ pub data Tile { top: Size, left: Size, bottom: Size, right: Size }
 
 pub Tile is Ordered
 
+// The longest side, in cells, that a small tile may have.
+pub type MinTile = Int where 1 <= it <= 1_000_000, "must be from 1 to 1000000"
+
 pub fn Tile.width(self) -> Size { @right - @left }
 pub fn Tile.height(self) -> Size { @bottom - @top }
 pub fn Tile.area(self) -> Int { @width() * @height() }
@@ -27,6 +30,10 @@ pub spec fn times_covered(tiles: [Tile], cell: Cell) -> Int {
 
 pub fn Tile.encloses(self, inner: Tile) -> Bool {
   @top <= inner.top and inner.bottom <= @bottom and @left <= inner.left and inner.right <= @right
+}
+
+pub fn Tile.is_small(self, min_tile: MinTile) -> Bool {
+  @width() <= min_tile and @height() <= min_tile
 }
 
 // Returns the quarters in reading order. A tile that's one cell wide or high only has two halves,

@@ -10,6 +10,19 @@ test quarters_of {
   1, 1 => ["1x1 at (10, 20)"]
 }
 
+fn is_small(width: Size, height: Size, min_tile: MinTile) -> Bool {
+  Tile { top: 20, left: 10, bottom: 20 + height, right: 10 + width }.is_small(min_tile)
+}
+
+test is_small {
+  7, 7, 7 => true
+  8, 7, 7 => false
+  7, 8, 7 => false
+  8, 1, 7 => false
+  1, 1, 1 => true
+  1, 2, 1 => false
+}
+
 test "a tile encloses its quarters, which don't enclose it or each other" {
   tile = Tile { top: 0, left: 0, bottom: 3, right: 5 }
   for quarter in tile.quarters() {
