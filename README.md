@@ -11,6 +11,7 @@ GIS's raster, whose spaces can be saved for that GIS.
     tmp/main city > tmp/city.txt                          # make up a map of 768 by 512 cells
     tmp/main measure tmp/city.txt --picture tmp/city.svg  # survey it, and draw the patchwork
     tmp/main measure tmp/city.txt --trace --loss 30 --stalls 20 | grep "it's late"
+    tmp/main measure tmp/city.txt --stalls 30 --min-tile 16
     tmp/main measure --help                               # workers, allowances, faults and seed
 
 A symbol map has a line for each row and a symbol for each cell: `p` park, `w` woods, `#` building,
@@ -41,6 +42,18 @@ listed at its first cell in reading order, counting from 0 at the top left.
 It exits with 2 for a bad map or option, and 3 if a file can't be saved. A city of 100 million
 cells takes about 5 seconds and 1 GB. Each green space adds about 270 bytes, so a checkerboard of 4
 million cells takes 570 MB.
+
+## Small tiles
+A tile is quartered when no answer comes, so a bad network shreds the patchwork. `--min-tile N` says
+how small is small enough, for a symbol map or a raster. N counts cells, from 1 (the default) to
+1000000. A tile is small if neither its width nor its height is more than N, and after a silence a
+small tile is assigned again whole. The green spaces, the CSV and the labels don't depend on N.
+
+The patchwork can still have sides shorter than N, in two ways:
+- A tile that isn't small is quartered as usual. With `--stalls 30`, the city's tiles go down to 6 by
+  4, and `--min-tile 16` stops them at 12 by 8.
+- A tile that a worker gives up on, for memory or time, is quartered even if it's small. Otherwise
+  the survey might never finish.
 
 ## Rasters
 A map whose first word is `ncols` is an Esri ASCII raster, in meters. Its header has `ncols`, `nrows`,
@@ -84,6 +97,7 @@ Random specks of that size, with 13 million spaces and all three files, take a m
 ## The nodes
 - The **dispatcher** (src/dispatcher.stet) starts with the whole map as one tile. It resends each
   assignment until the tile counts, and quarters the tile if its worker gives up or no answer comes.
+  If no answer comes for a small tile, it assigns that tile again whole.
 - A **worker** (src/worker.stet) labels its tile, and sends the collector its shapes and where they
   reach the edge. It gives up when its memory or time runs out. A cell costs 1 byte and 1us, and each
   run of green in a row costs 32 bytes and 20us more. Workers take 1, 2, 3 or 4 times that long.

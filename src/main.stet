@@ -18,6 +18,7 @@ import ./report { Tally }
 import ./simulation { Outcome, Setup }
 import ./single_machine { Answer }
 import ./space_table
+import ./tiles { MinTile }
 
 // The report says that it matches a single machine's answer. So it's only written once the audit
 // has passed those same findings, against a flood fill of the map that was read.
@@ -48,6 +49,7 @@ data Measure {
   workers: WorkerCount = 8,  // how many workers there are
   memory: Memory = 9000,     // each worker's memory for one tile
   time: Time = 25ms,         // each worker's time for one tile
+  min_tile: MinTile = 1,     // don't quarter a tile of up to N by N cells for silence
   loss: Loss = 10,           // the share of messages that are lost
   repeats: Percent = 5,      // the share of messages that arrive twice
   stalls: Percent = 5,       // the share of the time that each route is stalled
@@ -85,6 +87,7 @@ fn Measure.setup(self) -> Setup {
     allowance: Allowance { memory: @memory, time: @time },
     faults: Faults { loss: @loss, repeats: @repeats, stalls: @stalls, delay: @delay },
     seed: @seed,
+    min_tile: @min_tile,
   }
 }
 
