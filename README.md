@@ -124,8 +124,10 @@ the flood fill that the collector's spaces are checked against.
   enough, inside a tile or between tiles.
 - A worker labels a tile just when it fits that worker's allowance, at that worker's speed and the
   costs above. Otherwise it gives up, but never on a single cell.
-- When the dispatcher hears that a running job was given up, it takes on that tile's quarters. They
-  hold each of its cells once, and no others.
+- When the dispatcher hears that a running job was given up, it takes on that tile's quarters,
+  however small the tile is. They hold each of its cells once, and no others.
+- A tile with no side longer than `--min-tile` is never quartered for silence. The dispatcher keeps it
+  whole, and neither the trace nor the summary is told of such a quartering.
 - A survey never stops with a cell uncovered. Each cell that doesn't count yet is in a tile that's
   waiting or running, tiles only wait while a job is running, and each running job has a follow-up
   to come.
@@ -149,7 +151,8 @@ themselves only tested.
 
 **Only tested:**
 - That a survey ends, even after a blackout or with 99% loss. That includes that the collector
-  accepts a tile if none of its cells is covered, and that silence leads to quartering.
+  accepts a tile if none of its cells is covered, and that silence leads to quartering, or for a
+  small tile to another assignment.
 - That each worker is given the allowance and the speed described above, and so that no tile counts
   in a whole survey if it was too much for the worker that had it.
 - That no worker is left idle while a tile waits, and how long the dispatcher waits for an answer.
@@ -160,8 +163,8 @@ themselves only tested.
   the trace, the picture, that no file replaces the map or another output, and the made-up cities.
 - A raster's areas and coordinates, against exact fractions, and which spaces are listed, in what
   order.
-- That a raster's table, CSV and labels don't depend on the workers, allowances, faults or seed, and
-  that its trace and patchwork are those of a symbol map with the same green.
+- That a raster's table, CSV and labels don't depend on the workers, allowances, faults, seed or
+  `--min-tile`, and that its trace and patchwork are those of a symbol map with the same green.
 
 The tests include an adversary that delivers, repeats and loses messages and rings alarms in any
 order.

@@ -16,6 +16,7 @@ pub type Cluster {
   workers: Map<Size, Worker> = Map(),  // just those that an assignment has reached
 }
   claim @dispatcher.is_working()
+  claim every method { @dispatcher.min_tile == old @dispatcher.min_tile }
 
   // Each cell either counts already, or is in a tile that the dispatcher still has in hand.
   claim every cell: Cell {
@@ -53,6 +54,7 @@ pub fn Cluster.start(
   edit outbox: Outbox,
 ) -> Cluster {
   claim result.is_true_of(grid)
+  claim result.dispatcher.min_tile == min_tile and outbox.spares_small_tiles(old outbox, min_tile)
   claim if (old outbox).messages.is_empty() { outbox.is_true_of(grid) and result.backs(outbox) }
   claim every job: Job {
     if result.dispatcher.runs(job) { outbox.follows_up(job) }
@@ -71,6 +73,7 @@ pub fn Cluster.deliver(edit self, message: Message, grid: Grid, edit outbox: Out
 
   claim @is_true_of(grid) and outbox.is_true_of(grid)
   claim @backs(outbox) and @carries_on_from(old self, outbox)
+  claim outbox.spares_small_tiles(old outbox, @dispatcher.min_tile)
 
   // When word arrives that a running job was given up, its tile is quartered.
   claim if message is :give_up(job, _) and (old @dispatcher).runs(job) {
@@ -95,6 +98,7 @@ pub fn Cluster.ring(edit self, alarm: Alarm, edit outbox: Outbox) {
 
   claim @is_true_of(grid) and outbox.is_true_of(grid)
   claim @backs(outbox) and @carries_on_from(old self, outbox)
+  claim outbox.spares_small_tiles(old outbox, @dispatcher.min_tile)
   claim if alarm is :follow_up(job) and @dispatcher.runs(job) { outbox.follows_up(job) }
 
   match alarm {

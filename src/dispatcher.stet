@@ -13,7 +13,7 @@ const least_patience = 3.0
 // A tile that's called off stays in `waiting`, and is passed over when its turn comes.
 pub type Dispatcher {
   interval: Duration,              // between follow-ups of a job
-  min_tile: MinTile,               // a tile with no side longer than this is small
+  pub readonly min_tile: MinTile,  // a tile with no side longer than this is small
   patience: F64 = least_patience,  // how many intervals a job that starts now will be given
   in_hand: TileSet,                // the tiles that are waiting for a worker, or have one
   waiting: List<Tile>,             // the last is assigned first, which keeps the list short
@@ -26,6 +26,7 @@ pub type Dispatcher {
     if @in_hand.has(tile) { @waiting.has(tile) or @running.has(tile) }
   }
   claim not (@idle.is_empty() and @running.is_empty())
+  claim every method { @min_tile == old @min_tile }
 
 type Watch { job: Job, patience: F64, waited: F64 = 0.0 }
 
@@ -91,6 +92,7 @@ pub fn Dispatcher.start(
   }
 
   claim only_assigns(old outbox, outbox)
+  claim result.min_tile == min_tile and outbox.spares_small_tiles(old outbox, min_tile)
 
   var in_hand = TileSet.new()
   in_hand.add(whole)
@@ -121,6 +123,7 @@ pub fn Dispatcher.on_give_up(edit self, job: Job, excess: Excess, edit outbox: O
 
   claim @has_sent_new_jobs(old self, outbox) and only_assigns(old outbox, outbox)
   claim if (old self).is_working() { @is_working() }
+  claim outbox.spares_small_tiles(old outbox, @min_tile)
 
   if @running.get(job.tile)?.job != job { return }
   cause: Cause = match excess {
@@ -132,6 +135,10 @@ pub fn Dispatcher.on_give_up(edit self, job: Job, excess: Excess, edit outbox: O
 }
 
 pub fn Dispatcher.on_follow_up(edit self, job: Job, edit outbox: Outbox) {
+  // A small tile stays whole, however long the silence.
+  claim if job.tile.is_small(@min_tile) { @has_same_tiles(old self) }
+  claim outbox.spares_small_tiles(old outbox, @min_tile)
+
   // A job that goes on is sent again, and followed up again.
   claim if @runs(job) { is_sent(job, outbox) }
   claim every cell: Cell {
@@ -159,6 +166,7 @@ pub fn Dispatcher.on_counted(edit self, counted: Tile, edit outbox: Outbox) {
 
   claim @has_sent_new_jobs(old self, outbox) and only_assigns(old outbox, outbox)
   claim if (old self).is_working() { @is_working() }
+  claim outbox.spares_small_tiles(old outbox, @min_tile)
 
   settled = @in_hand.inside(counted)
   for at, tile in settled {
@@ -186,6 +194,7 @@ fn Dispatcher.reassign(edit self, job: Job, cause: Cause, edit outbox: Outbox) {
     @has_quartered(old self, job.tile)
   }
 
+  claim outbox.spares_small_tiles(old outbox, @min_tile)
   claim if @runs(job) { is_sent(job, outbox) }
   claim every cell: Cell {
     if (old self).has_cell(cell) { @has_cell(cell) }
@@ -198,7 +207,14 @@ fn Dispatcher.reassign(edit self, job: Job, cause: Cause, edit outbox: Outbox) {
   stays_whole = cause == :silence and job.tile.is_small(@min_tile)
   parts: List<Tile> = if stays_whole { [job.tile] } else { job.tile.quarters() }
   if parts.size > 1 { outbox.record(:quartered(job.tile, cause)) }
-  for part in parts { @in_hand.add(part) }
+  for at, part in parts {
+    invariant every tile: Tile {
+      @has(tile) == (parts[..at].has(tile) or ((old self).has(tile) and tile != job.tile))
+    }
+
+    @in_hand.add(part)
+  }
+
   @waiting.append(parts.reversed())
   @assign_waiting(edit outbox)
 }
@@ -212,6 +228,7 @@ fn Dispatcher.release(edit self, tile: Tile) {
 fn Dispatcher.assign_waiting(edit self, edit outbox: Outbox) {
   claim @has_same_tiles(old self)
   claim @has_sent_new_jobs(old self, outbox) and only_assigns(old outbox, outbox)
+  claim outbox.spares_small_tiles(old outbox, @min_tile)
   claim @is_working()
 
   while not @idle.is_empty() and @waiting.pop() is some(tile) {

@@ -188,6 +188,9 @@ fn measure(options: Measure) -> u8 {
           + Int(options.labels is not none)
   }
 
+  // Silence never quarters a small tile. Every decision is tallied, whether or not it's traced.
+  claim before Tally.add(_, made) { not made.shreds(options.min_tile) }
+
   (grid, header) = options.read_map() catch e {
     return match e {
       Misuse(misuse) => cli.report(cli.invalid("map-tiles", misuse.message()))

@@ -38,6 +38,12 @@ pub type Alarm = work_done(Job) | follow_up(Job)
 // What a node has decided, for the trace and the totals.
 pub type Decision = assigned(Job) | quartered(Tile, Cause) | accepted(Tile) | dropped(Tile, Overlap)
 
+// Whether a tile with no side longer than `min_tile` was quartered just because no answer came.
+pub spec fn Decision.shreds(self, min_tile: Int) -> Bool {
+  self is :quartered(tile, :silence)
+    and max(tile.right - tile.left, tile.bottom - tile.top) <= min_tile
+}
+
 pub table Cause | text: Str {
   memory        | "it needs too much memory"
   time          | "it takes too long"
@@ -62,6 +68,13 @@ pub spec fn Outbox.is_true_of(self, grid: Grid) -> Bool {
 
 pub spec fn Outbox.follows_up(self, job: Job) -> Bool {
   any timer in @alarms { timer.1 == Alarm.follow_up(job) }
+}
+
+// No decision that has been added since `before` shreds a tile.
+pub spec fn Outbox.spares_small_tiles(self, before: Outbox, min_tile: Int) -> Bool {
+  every decision in @decisions {
+    before.decisions.has(decision) or not decision.shreds(min_tile)
+  }
 }
 
 pub fn Outbox.send(edit self, take message: Message) { @messages.push(message) }
