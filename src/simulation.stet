@@ -48,11 +48,13 @@ pub fn run(grid: Grid, setup: Setup, on_decision: fn(Instant, Decision)) -> Outc
   loop {
     invariant nodes.is_true_of(grid) and outbox.is_true_of(grid) and agenda.is_true_of(grid)
     invariant nodes.backs(outbox) and agenda.is_backed_by(nodes.collector)
-    invariant nodes.dispatcher.min_tile == setup.min_tile
-    invariant every made in outbox.decisions { not made.shreds(setup.min_tile) }
     invariant every job: Job {
       if nodes.dispatcher.runs(job) { outbox.follows_up(job) or agenda.follows_up(job) }
     }
+
+    // So `on_decision` never hears that silence quartered a small tile.
+    invariant nodes.dispatcher.min_tile == setup.min_tile
+    invariant every made in outbox.decisions { not made.shreds(setup.min_tile) }
 
     for decision in outbox.decisions {
       if decision is :accepted(_) { covered_at = now }
