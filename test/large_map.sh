@@ -14,6 +14,14 @@ grep -q "match a single machine's" out
 tiles=$(sed -n 's/^tiles accepted: \([0-9]*\),.*/\1/p' out)
 test "$tiles" -lt 2000
 
+# A bad network shreds the city's tiles, unless --min-tile stops it.
+smallest_tile() {
+  "$PROGRAM" city | "$PROGRAM" measure "$@" > out
+  sed '1,/^width/d; /^$/,$d' out | sort -n | awk 'NR == 1 { print $1 "x" $2 }'
+}
+test "$(smallest_tile --stalls 30)" = 6x4
+test "$(smallest_tile --stalls 30 --min-tile 16)" = 12x8
+
 # The worst loss that's allowed still finishes.
 "$PROGRAM" city --width 96 --height 64 | "$PROGRAM" measure --loss 99 > out
 grep -q "of the map's 6144 cells" out

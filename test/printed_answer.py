@@ -41,6 +41,8 @@ def check(name, text):
         "--time 300us --workers 1",
         "--memory 900 --loss 60 --repeats 50 --stalls 50 --delay 1s --seed 2",
         "--memory 900 --loss 0 --stalls 100 --seed 3",
+        "--memory 900 --loss 60 --stalls 50 --min-tile 16",
+        "--memory 900 --time 300us --loss 30 --stalls 30 --min-tile 1000000",
     ]:
         printed_spaces, printed_tiles, _ = run(f"measure {options}", text).split("\n\n")
         assert numbers_in(printed_spaces) == spaces, (name, options)
