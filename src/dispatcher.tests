@@ -143,6 +143,20 @@ fn jobs_in(outbox: Outbox) -> List<Job> {
   outbox.decisions.filter_map(decision => if decision is :assigned(job) { job } else { none })
 }
 
+// Follows up a job for as long as its patience should last. That doubles each time a small tile is
+// silent, so a long wait is checked and then skipped.
+fn Dispatcher.sit_through(edit self, job: Job, patience: F64, edit outbox: Outbox) {
+  longest = 1000.0
+  if patience > longest and edit @running.get(job.tile) is some(watch) and watch.job == job {
+    expect watch.patience == patience
+    watch.waited = patience
+  }
+
+  for _ in 0..(min(patience, longest).ceil().to_int() else panic("it's finite")) {
+    @on_follow_up(job, edit outbox)
+  }
+}
+
 test "whatever the news, patience follows its rule and no worker is idle while a tile waits" (
   workers: FewWorkers,
   min_tile: FewCells,
@@ -157,9 +171,7 @@ test "whatever the news, patience follows its rule and no worker is idle while a
     match step.news {
       :given_up => dispatcher.on_give_up(job, :memory, edit outbox)
       :counted => dispatcher.on_counted(job.tile, edit outbox)
-      :silent => for _ in 0..(model.given[job.number].ceil().to_int() else panic("it's finite")) {
-        dispatcher.on_follow_up(job, edit outbox)
-      }
+      :silent => dispatcher.sit_through(job, model.given[job.number], edit outbox)
     }
 
     model.hear(step.news, job, jobs)
