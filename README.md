@@ -111,43 +111,43 @@ The collector doesn't know single cells. So a raster's table, its labels and any
 the flood fill that the collector's spaces are checked against.
 
 ## How sure it is
-**Proved,** for every map and every option, whatever the network does:
+**Proved,** for every map and every option, however messages are lost, repeated or delayed:
 - When a survey finishes, its accepted tiles cover every cell exactly once. So a tile and its
   quarters never both count. The collector stitches a result in once if it accepts the tile, and
   otherwise not at all.
-- When a survey finishes, it has each of the map's green spaces once, with the right area and first
-  cell, and no others. A space is all the green that you can walk to by steps up, down, left and
-  right. src/spaces.stet says that in a page, and the claims on `simulation.run` use it.
-- The same holds of each worker's result, within its tile. The result also names the right shape at
-  each border where green reaches the tile's edge, and names no other border.
+- When a survey finishes, the collector has each of the map's green spaces once, with the right area
+  and first cell, and no others. A space is all the green that you can walk to by steps up, down,
+  left and right, as src/spaces.stet defines it.
+- The same holds of each worker's result, within its tile. The result also says exactly where green
+  reaches the tile's edge, and which shape it belongs to.
 - A worker or the collector only joins two pieces that have cells side by side. A corner is never
   enough, inside a tile or between tiles.
-- A worker labels a tile just when it fits that worker's allowance, at that worker's speed and the
-  costs above. Otherwise it gives up, but never on a single cell.
-- When the dispatcher hears that a running job was given up, it takes on that tile's quarters,
-  however small the tile is. They hold each of its cells once, and no others.
-- A tile with no side longer than `--min-tile` is never quartered for silence. The dispatcher keeps it
-  whole, and neither the trace nor the summary is told of such a quartering.
-- A survey never stops with a cell uncovered. Each cell that doesn't count yet is in a tile that's
-  waiting or running, tiles only wait while a job is running, and each running job has a follow-up
-  to come.
-- Each number in a raster's listing belongs to just one of the flood fill's spaces. It has that
-  space's count of cells, its outermost rows and columns, and whether it's cut. The label that's
-  chosen for a cell is that number just when the cell is in that space.
-- Nothing is saved once the map or an option has been refused. Every file's save has been tried
-  before the report is printed, unless there's a trace.
+- A worker labels a tile if it fits that worker's allowance, at that worker's speed and the costs
+  above. Otherwise it gives up, but never on a single cell.
+- When the dispatcher hears that a tile's current worker has given up, it quarters the tile, whatever
+  `--min-tile` is. The quarters hold each of its cells once, and no others.
+- A tile with no side longer than `--min-tile` is never quartered for silence. But a silence may pass
+  it to a slower worker, and it's quartered if that one gives up.
+- A survey never runs out of work while a cell is uncovered.
+- Each number in a raster's table stands for one of the flood fill's spaces. It has that space's
+  count of cells, its outermost rows and columns, and whether it's cut. The labels give that number
+  to all of the space's cells, and to no others.
+- Nothing is saved once the map or an option has been refused.
+- The program tries to save the files before it prints the report. That's only proved for a run
+  without `--trace`.
 
 **Where the proofs stop:**
 - They don't show that a survey ends, which depends on the network's luck, or that it can't panic on
   a bad index or an overflow.
-- They start from the grid that was read, and end at the collector's findings and a raster's
-  listing. Reading the map and the options, turning cells into meters, and writing out the report
-  and the files are outside them.
+- They leave out reading the map and the options, turning cells into meters, and writing out the
+  report and the files.
+- They don't show that the flood fill is right. A raster's table, CSV and labels come from it, and so
+  do the spaces in any picture.
 
-**Checked on every run:** the areas equal those of a flood fill of the whole map, each tile's shapes
-are in the spaces that it finds, and those shapes add up to each space. If not, the program panics.
-It's proved that no report or file is written unless this check has passed. The check and the flood fill are
-themselves only tested.
+**Checked on every run:** the collector and the flood fill agree on each space's area and first cell,
+and on which space each tile's shapes belong to. If not, the program panics. The check goes by each
+shape's first cell, and doesn't compare the other cells. It's proved that no report or file is
+written unless the check has passed. The check and the flood fill are themselves only tested.
 
 **Only tested:**
 - That a survey ends, even after a blackout or with 99% loss. That includes that the collector
@@ -162,7 +162,7 @@ themselves only tested.
 - Reading the map and the options, the network's fault rates, the order and wording of the report,
   the trace, the picture, that no file replaces the map or another output, and the made-up cities.
 - A raster's areas and coordinates, against exact fractions, and which spaces are listed, in what
-  order.
+  order. Also that the labels have -1 for no data, and 0 for any other cell outside a listed space.
 - That a raster's table, CSV and labels don't depend on the workers, allowances, faults, seed or
   `--min-tile`, and that its trace and patchwork are those of a symbol map with the same green.
 
