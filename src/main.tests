@@ -727,3 +727,30 @@ test "a small tile that's over the allowance is quartered, so that the survey en
     expect ran == run_command(command) and ran.stdout.contains("quartered: {quartered}")
   })
 }
+
+// The raster in README.md.
+const small_town = "ncols 3\nnrows 2\nxllcorner 500\nyllcorner 200\ncellsize 10\nNODATA_value -9\n10 10 50\n-9 50 41\n"
+
+test "an option that's given a value twice is refused, even if it's the same one" with scenarios {
+  with_tool(() => {
+    for (command, option) in [
+      ("measure town.asc --green 10 --green 41", "--green"),
+      ("measure --csv a --green 10 --csv b", "--csv"),
+      ("measure park --seed 2 --seed=2", "--seed"),
+      ("measure --delay=20ms park --delay 20ms", "--delay"),
+      ("city --width 2 --height 1 --width 3", "--width"),
+    ] {
+      expect run_command(command, input: small_town)
+        == refusal("{option} was given twice (see --help)")
+    }
+
+    expect read_file("a") is none and read_file("b") is none
+  })
+}
+
+test "a flag may be repeated, since it has no value to lose" with scenarios {
+  (command, flag) = each(("measure park", "--trace"), ("city --width 2 --height 1", "--raster"))
+  with_tool(() => {
+    expect run_command("{command} {flag} {flag}") == run_command("{command} {flag}")
+  })
+}
