@@ -24,6 +24,7 @@
    least area.
 10. A no-data cell is never green.
 11. No output replaces the map or another output, and a refusal prints no report and saves nothing.
+12. No option is silently dropped.
 
 ## Other rules that a user would notice
 - A late result for a quartered tile counts if no part of that tile has been accepted yet, and its
@@ -42,6 +43,7 @@
   after the last tile was accepted.
 - A tile that's over both allowances is reported under the one that ran out first. A worker takes
   the memory for a whole row's cells, or for a run of green, before it spends any time on them.
+- `--trace` and `--raster` may be repeated, since they have no value to lose.
 - Spaces of equal area, and the tiles, are listed in reading order.
 - `--picture`, `--csv` and `--labels` replace their files, but are refused if that file holds the map
   being measured, even one that was piped in. Two of them that lead to one file are refused, however

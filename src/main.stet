@@ -257,7 +257,7 @@ fn print_city(options: CityOptions) -> u8 {
 }
 
 fn main() -> u8 {
-  command = cli.read<Command>("map-tiles") catch e { return cli.report(e) }
+  command = cli.read<Command>("map-tiles", reject_repeats: true) catch e { return cli.report(e) }
   match command {
     :measure(options) => measure(options)
     :city(options) => print_city(options)
