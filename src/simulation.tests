@@ -1,3 +1,4 @@
+import random
 import tasks
 import ./network { Delay, Percent }
 import ./samples { SmallSide, Speckled, ample, bytes_for, expect_right, fits, grid_of, time_for }
@@ -177,4 +178,28 @@ test "a survey's memory doesn't depend on how many workers are idle" (
   seed: Int,
 ) {
   expect fits_in_memory(workers, seed)
+}
+
+// Surveys a lawn that the allowance alone would cut into 256 tiles of 16 by 16.
+fn lawn_tiles(workers: WorkerCount, faults: Faults, seed: Int) -> List<Tile> {
+  lawn = grid_of(("p".repeat(256) + "\n").repeat(256))
+  setup = Setup { workers, allowance: Allowance { memory: 768, time: 25ms }, faults, seed }
+  run(lawn, setup, (_, _) => {}).findings.tiles
+}
+
+// Bad enough luck could shred any map, so these cases are drawn from fixed seeds.
+test "more workers don't shred the map, however the network stalls" {
+  seed = each(0..40)
+  var rng = random.new(seed)
+  workers = rng.between(1, 16 << (seed % 8))
+  faults = Faults {
+    loss: rng.below(30),
+    repeats: rng.below(30),
+    stalls: each(100, rng.between(30, 99)),
+    delay: 1ms * rng.below(40),
+  }
+
+  tiles = lawn_tiles(workers, faults, seed)
+  expect tiles.count(tile => tile.area() == 1) == 0
+  if faults.stalls == 100 { expect tiles.size <= 2 * lawn_tiles(8, faults, seed).size }
 }
