@@ -37,7 +37,8 @@
 - An allowance too small for one cell (33 bytes, 84us) is refused, and so is a loss of 100%, since
   the survey could never finish.
 - After a silence, the dispatcher waits at least twice as long for later jobs as it did for that one.
-  Each tile that counts shortens the wait by a sixteenth, to no less than three follow-up intervals.
+  Each tile that counts shortens the wait by a sixteenth, or by one part in 2N if N jobs are running
+  and N is over 8. The wait is never less than three follow-up intervals.
 - Workers read their tiles straight from the map. Only assignments and answers cross the network.
 - The run goes on until no message is under way, so the summary includes results that were dropped
   after the last tile was accepted.

@@ -158,6 +158,8 @@ written unless the check has passed. The check and the flood fill are themselves
 - That each worker is given the allowance and the speed described above, and so that no tile counts
   in a whole survey if it was too much for the worker that had it.
 - That no worker is left idle while a tile waits, and how long the dispatcher waits for an answer.
+- That many workers on a stalled network don't shred the map. At `--stalls 100`, they leave the
+  cities with at most twice as many tiles as 8 workers do.
 - That idle workers take no memory, and that many busy ones slow the simulation by a small factor.
 - That a seed repeats its run. The compiler does check that the simulation uses no clock and no
   outside randomness.

@@ -169,6 +169,7 @@ pub fn Dispatcher.on_counted(edit self, counted: Tile, edit outbox: Outbox) {
   claim outbox.spares_small_tiles(old outbox, @min_tile)
 
   settled = @in_hand.inside(counted)
+  if not settled.is_empty() { @patience = shortened(@patience, @running.size) }
   for at, tile in settled {
     invariant every other: Tile {
       @has(other) == ((old self).has(other) and not settled[..at].has(other))
@@ -177,10 +178,14 @@ pub fn Dispatcher.on_counted(edit self, counted: Tile, edit outbox: Outbox) {
     @release(tile)
   }
 
-  // Patience falls far more slowly than it rises, so that few jobs run out of it.
-  if not settled.is_empty() { @patience = max(@patience * 15.0 / 16.0, least_patience) }
-
   @assign_waiting(edit outbox)
+}
+
+// Patience falls far more slowly than it rises, so that few jobs run out of it. When a stall ends,
+// every running job may count at once, so the more there are, the less each one takes off.
+fn shortened(patience: F64, running: Size) -> F64 {
+  parts = F64(max(2 * running, 16))
+  max(patience * (parts - 1.0) / parts, least_patience)
 }
 
 // Hands out a job's tile again, whole or in quarters. Even a small tile is quartered if its worker

@@ -106,14 +106,27 @@ test "a late parent that counts shortens patience once, however many jobs it cal
   expect dispatcher.patience == 11.25
 }
 
+test "with 16 jobs running, a tile that counts shortens patience by a thirty-second" {
+  var dispatcher = started(map, 16)
+  for _ in 0..2 {
+    for watch in dispatcher.running.values() { _ = dispatcher.wait_out(watch.job) }
+  }
+
+  dispatcher.patience = 32.0
+  tile = map.quarters()[0].quarters()[0]
+  _ = outbox_of(outbox => dispatcher.on_counted(tile, edit outbox))
+  expect dispatcher.patience == 31.0
+}
+
 // Each step is news of one of the jobs so far, which may be long over.
 type News = given_up | silent | counted
 data Step { news: News, pick: u8 }
-type FewWorkers = Int where 1 <= it <= 9
+type FewWorkers = Int where 1 <= it <= 16
 type FewCells = Int where 1 <= it <= 9
 
 // What README.md and NOTES.md say of the dispatcher. `given` has the patience for each job.
 type Model {
+  workers: Int,
   min_tile: Int,
   unsettled: List<Tile> = [map],
   patience: F64 = 3.0,
@@ -123,8 +136,10 @@ type Model {
 fn Model.hear(edit self, news: News, job: Job, jobs: [Job]) {
   if news == :counted {
     if not @unsettled.any(tile => job.tile.encloses(tile)) { return }
+    busy = F64(min(@workers, @unsettled.size))
+    parts = if busy > 8.0 { 2.0 * busy } else { 16.0 }
+    @patience = max(@patience * (parts - 1.0) / parts, 3.0)
     @unsettled.retain(tile => not job.tile.encloses(tile))
-    @patience = max(@patience * 15.0 / 16.0, 3.0)
   } else if @is_running(job, jobs) {
     if news == :given_up or max(job.tile.width(), job.tile.height()) > @min_tile {
       @unsettled.retain(tile => tile != job.tile)
@@ -162,7 +177,7 @@ test "whatever the news, patience follows its rule and no worker is idle while a
   min_tile: FewCells,
   steps: List<Step>,
 ) {
-  var outbox = Outbox {}, model = Model { min_tile }
+  var outbox = Outbox {}, model = Model { workers, min_tile }
   var dispatcher = Dispatcher.start(map, workers, 1s, min_tile, edit outbox)
   var jobs = jobs_in(outbox)
   for step in steps {
