@@ -73,3 +73,20 @@ test "only a raster's listed spaces are green, and only its no-data cells are bl
     expect colors.has(cell) == (grid.at(cell) != :no_data)
   }
 }
+
+test "however much there is to draw, each element is short, and nothing is left out" {
+  grid = grid_of(("p.~#".repeat(25) + "\n").repeat(each(1, 10, 11, 123)))
+  cells = cells_of(grid.whole())
+  tiles = cells.map(cell => {
+    Tile { top: cell.row, left: cell.column, bottom: cell.row + 1, right: cell.column + 1 }
+  })
+
+  svg = draw(grid, single_machine.measure(grid), tiles)
+  expect svg.text().split('<').list().count(element => element.size > 10_000) == 0
+  expect svg.text().lines().filter(line => line.contains("stroke=")).sum(line => line.count("M"))
+    == tiles.size
+
+  colors = colors_drawn(grid)
+  expect colors.size == cells.size
+  expect cells.all(cell => colors.get(cell) == colors.get(Cell { ..cell, row: 0 }))
+}

@@ -1,6 +1,7 @@
 #!/usr/bin/env python3
 """Draws pictures with GNOME's SVG reader, librsvg, under its usual limits."""
 import os
+import random
 import subprocess
 import sys
 from ctypes import CDLL, c_char_p, c_int, c_void_p, string_at
@@ -48,9 +49,24 @@ def check_quartered(rows):
         assert width == 1, f"the lines cover {width} of {len(crossing)} pixels"
 
 
+def check_filled(rows):
+    assert all(pixel[3] == 255 for row in rows for pixel in row), "some of the map is blank"
+
+
 rows = picture_of(b"pp..\npw.#\n..pp\n~.pp\n.ppp\n", "--memory=70")
 assert (len(rows[0]), len(rows)) == (1229, 1536)
 check_quartered(rows)
 
-rows = picture_of(city(3200, 3200))
-assert all(pixel[3] == 255 for row in rows for pixel in row), "some of the city is blank"
+check_filled(picture_of(city(3200, 3200)))
+check_filled(picture_of(city(10000, 10000)))
+
+# The lines are as thin on a map of any size. This memory holds a quarter of it, but not the whole.
+for seed in range(12):
+    rng = random.Random(seed)
+    width, height = (rng.randint(8, 8 + 2 ** (seed + 1)) for _ in "xy")
+    options = [f"--memory={width * height - 1}", "--time=1h", "--loss=0", "--stalls=0"]
+    check_quartered(picture_of((b"." * width + b"\n") * height, *options))
+
+# Each of these takes well over 10 MB to draw: the ground's rectangles, and then the tiles' outlines.
+check_filled(picture_of((b".~" * 750 + b"\n") * 1500))
+check_filled(picture_of((b"p" * 900 + b"\n") * 900, "--memory=33", "--loss=0", "--stalls=0"))
