@@ -45,6 +45,16 @@ value twice is refused, even if it's the same value.
 A city of 100 million cells takes about 5 seconds and 1 GB. Each green space adds about 270 bytes, so
 a checkerboard of 4 million cells takes 570 MB.
 
+## Pictures
+A picture's longer side is about 1536 pixels, and at that size the patchwork's lines are one pixel
+wide. They grow with the picture when you zoom in.
+
+Pictures open in GNOME's SVG reader, librsvg 2.54, with its usual limits. Those allow a million
+elements, which hold just under 250 million rectangles. Each tile is a rectangle, and so is each run
+of one color in a row, so any map of up to 120 million cells fits. The reader needs memory of about
+five times the file's size. The city of 10000 by 10000 makes a file of 185 MB, which opens in about
+10 seconds and 1 GB. The largest that has been tried had 130 million rectangles, and took 12 GB.
+
 ## Small tiles
 A tile is quartered when no answer comes, so a bad network shreds the patchwork. `--min-tile N` says
 how small is small enough, for a symbol map or a raster. N counts cells, from 1 (the default) to
