@@ -23,7 +23,8 @@
 9. A raster has the same trace and patchwork as a symbol map with the same green cells, whatever the
    least area.
 10. A no-data cell is never green.
-11. No output replaces the map or another output, and a refusal prints no report and saves nothing.
+11. No output replaces the map, the report or another output, and a refusal prints no report and
+    saves nothing.
 12. No option is silently dropped.
 
 ## Other rules that a user would notice
@@ -49,6 +50,8 @@
 - `--picture`, `--csv` and `--labels` replace their files, but are refused if that file holds the map
   being measured, even one that was piped in. Two of them that lead to one file are refused, however
   they spell it.
+- A hard or symbolic link to the report's file is refused, even one that goes by way of /dev/stdout.
+  A stream's own name, such as /dev/stdout or /dev/fd/1, is written ahead of the report.
 - The files are saved before the report is printed, so `| head` doesn't lose them. But a pipe that
   closes during `--trace` ends the survey there. If a save fails, the other files are still saved and
   the report is still printed.

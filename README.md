@@ -45,6 +45,12 @@ value twice is refused, even if it's the same value.
 A city of 100 million cells takes about 5 seconds and 1 GB. Each green space adds about 270 bytes, so
 a checkerboard of 4 million cells takes 570 MB.
 
+## Saved files
+`--picture`, `--csv` and `--labels` replace their files. One is refused if it would replace the map,
+another of them, or the file that the report goes to, as in `--csv out > out` or `--csv out >> out`.
+`--csv /dev/stdout > out` puts the CSV ahead of the report. The program can't see past a pipe, so
+`--csv out | tee out` isn't refused.
+
 ## Pictures
 A picture's longer side is about 1536 pixels, and at that size the patchwork's lines are one pixel
 wide. They grow with the picture when you zoom in.
@@ -174,7 +180,8 @@ written unless the check has passed. The check and the flood fill are themselves
 - That a seed repeats its run. The compiler does check that the simulation uses no clock and no
   outside randomness.
 - Reading the map and the options, the network's fault rates, the order and wording of the report,
-  the trace, the picture, that no file replaces the map or another output, and the made-up cities.
+  the trace, the picture, that no file replaces the map, the report or another output, and the
+  made-up cities.
 - A raster's areas and coordinates, against exact fractions, and which spaces are listed, in what
   order. Also that the labels have -1 for no data, and 0 for any other cell outside a listed space.
 - That a raster's table, CSV and labels don't depend on the workers, allowances, faults, seed or

@@ -111,6 +111,7 @@ fn Measure.outputs(self) -> List<Output> {
 // The options don't go with each other, or with the map.
 type Misuse =
   | names_the_map(option: LogLine)
+  | names_the_report(option: LogLine)
   | name_one_file(first: LogLine, second: LogLine)
   | no_green_list
   | raster_only(option: LogLine)
@@ -118,6 +119,7 @@ type Misuse =
 fn Misuse.message(self) -> LogLine {
   match self {
     :names_the_map(option) => "{option} names the map"
+    :names_the_report(option) => "{option} names the file that the report goes to"
     :name_one_file(first, second) => "{first} and {second} name the same file"
     :no_green_list => "a raster needs --green, to say which of its classes are green"
     :raster_only(option) => "{option} is only for a raster, whose first word is ncols"
@@ -150,6 +152,8 @@ fn Measure.check_outputs(self, outputs: [Output], text: [u8]) {
         fail Misuse.name_one_file(earlier.option, output.option)
       }
     }
+
+    if replaces_report(output.path) { fail Misuse.names_the_report(output.option) }
   }
 }
 
@@ -170,6 +174,18 @@ fn are_one_file(a: Path, b: Path) -> Bool {
   } catch io.Error { reason: :missing | :not_folder | :invalid | :denied, .. } {
     false
   }
+}
+
+// Only a regular file can be replaced, and not a pipe, a terminal or /dev/null.
+fn replaces_report(path: Path) -> Bool {
+  io.stat(path)?.kind == :file and io.is_same_file(path, "/dev/stdout") and not is_stream(path)
+}
+
+// A save replaces the file that a link leads to, but writes straight to a link such as /dev/stdout
+// or /dev/fd/1. Those are the only links that `resolve_link` leaves as they are.
+fn is_stream(path: Path) -> Bool {
+  target = file_details.resolve_link(path) catch io.Error { reason: :denied, .. } { return false }
+  io.stat_no_follow(target)?.kind == :link
 }
 
 // Whether the path can't be followed, as with a loop of links or a folder that's closed to us.
