@@ -32,4 +32,14 @@ do
   done
 done
 
+# The report is an output too.
+for survey in '"$PROGRAM" measure map' '"$PROGRAM" measure < map' 'cat map | "$PROGRAM" measure'; do
+  for redirect in '1<> map' '>> map' '1<> symlink' '1<> hard_link'; do
+    echo "$map" > map
+    eval "$survey $redirect" 2> out
+    [ $? = 2 ] && grep -q 'report would be written into the map' out && [ "$(cat map)" = "$map" ] ||
+      { echo "not refused: $survey $redirect"; failed=1; }
+  done
+done
+
 exit $failed
