@@ -51,6 +51,9 @@ another of them, or the file that the report goes to, as in `--csv out > out` or
 `--csv /dev/stdout > out` puts the CSV ahead of the report. The program can't see past a pipe, so
 `--csv out | tee out` isn't refused.
 
+A survey whose report would go into the map, as with `>> town.asc`, is refused too. But with
+`> town.asc`, the shell empties the map before the program starts.
+
 ## Pictures
 A picture's longer side is about 1536 pixels, and at that size the patchwork's lines are one pixel
 wide. They grow with the picture when you zoom in.

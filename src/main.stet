@@ -91,6 +91,8 @@ fn Measure.setup(self) -> Setup {
   }
 }
 
+const report_path: Path = "/dev/stdout"
+
 // A file to save, and the option that names it.
 type Output { option: LogLine, path: Path }
 
@@ -113,6 +115,7 @@ type Misuse =
   | names_the_map(option: LogLine)
   | names_the_report(option: LogLine)
   | name_one_file(first: LogLine, second: LogLine)
+  | report_in_the_map
   | no_green_list
   | raster_only(option: LogLine)
 
@@ -121,6 +124,7 @@ fn Misuse.message(self) -> LogLine {
     :names_the_map(option) => "{option} names the map"
     :names_the_report(option) => "{option} names the file that the report goes to"
     :name_one_file(first, second) => "{first} and {second} name the same file"
+    :report_in_the_map => "the report would be written into the map"
     :no_green_list => "a raster needs --green, to say which of its classes are green"
     :raster_only(option) => "{option} is only for a raster, whose first word is ncols"
   }
@@ -155,6 +159,11 @@ fn Measure.check_outputs(self, outputs: [Output], text: [u8]) {
 
     if replaces_report(output.path) { fail Misuse.names_the_report(output.option) }
   }
+
+  // An empty file has no map to lose.
+  if io.stat(report_path) is some(stat) and stat.kind == :file and stat.size > 0 {
+    if @holds_map(report_path, text) { fail Misuse.report_in_the_map }
+  }
 }
 
 // A map that's piped in has no name to compare, so its file is also known by what it holds.
@@ -178,7 +187,7 @@ fn are_one_file(a: Path, b: Path) -> Bool {
 
 // Only a regular file can be replaced, and not a pipe, a terminal or /dev/null.
 fn replaces_report(path: Path) -> Bool {
-  io.stat(path)?.kind == :file and io.is_same_file(path, "/dev/stdout") and not is_stream(path)
+  io.stat(path)?.kind == :file and io.is_same_file(path, report_path) and not is_stream(path)
 }
 
 // A save replaces the file that a link leads to, but writes straight to a link such as /dev/stdout
