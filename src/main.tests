@@ -754,3 +754,63 @@ test "a flag may be repeated, since it has no value to lose" with scenarios {
     expect run_command("{command} {flag} {flag}") == run_command("{command} {flag}")
   })
 }
+
+const mark = "\u{feff}"
+
+test "a raster's byte order mark is skipped, and isn't copied to the labels" with scenarios {
+  expected = """
+    Green spaces, largest first
+    space  cells      m2    west   south    east   north  cut
+        1      2  200.00  500.00  210.00  520.00  220.00  yes
+        2      1  100.00  520.00  200.00  530.00  210.00  yes
+
+    Patchwork
+    width  height  x  y
+        3       2  0  0
+
+    Summary
+    green spaces: 2, with 3 of the map's 6 cells
+    too small to list: 0, with 0 of the map's 6 cells
+    cells with no data: 1
+    tiles accepted: 1, the last at 0.000046s
+    tiles quartered: 0 for memory, 0 for time, 0 for silence
+    results dropped: 0 late, 0 inside a larger tile, 0 repeated
+    messages: 3 sent, 0 lost, 0 repeated, 0 stalled
+    areas and connections match a single machine's
+
+    """
+  marked = mark + small_town.replace("\n", "\r\n")
+  scenarios.run(main, autostart: false, files: [("town.asc", marked)], () => {
+    expect run_command("measure town.asc --green 10,41 --labels spaces.asc --workers 1 {perfect}")
+      == CommandResult { stdout: expected }
+    expect read_file("spaces.asc") is some(labels) and labels.starts_with("ncols 3\n")
+  })
+}
+
+test "a symbol map's byte order mark is skipped, but not one on a later line" with scenarios {
+  expected = """
+    Green spaces, largest first
+    area  x  y
+       2  0  0
+       1  2  1
+
+    Patchwork
+    width  height  x  y
+        3       2  0  0
+
+    Summary
+    green spaces: 2, with 3 of the map's 6 cells
+    tiles accepted: 1, the last at 0.000046s
+    tiles quartered: 0 for memory, 0 for time, 0 for silence
+    results dropped: 0 late, 0 inside a larger tile, 0 repeated
+    messages: 3 sent, 0 lost, 0 repeated, 0 stalled
+    areas and connections match a single machine's
+
+    """
+  with_tool(() => {
+    expect run_command("measure --workers 1 {perfect}", input: "{mark}pw.\n#.p\n")
+      == CommandResult { stdout: expected }
+    expect run_command("measure", input: "{mark}pp\n{mark}p.\n")
+      == refusal("line 2, column 1: expected one of p w # . ~")
+  })
+}
