@@ -814,3 +814,59 @@ test "a symbol map's byte order mark is skipped, but not one on a later line" wi
       == refusal("line 2, column 1: expected one of p w # . ~")
   })
 }
+
+// Returns all that a survey prints and saves. `source` is "map", or empty to pipe the map in.
+fn effects_of(map: Str, source: Str, options: Str) -> (CommandResult, List<Text?>) {
+  scenarios.write_file("map", map)
+  for output in outputs { scenarios.write_file("./{output[2..]}", "unsaved") }
+  ran = run_command("measure {source} {options}", input: if source == "" { map } else { "" })
+  expect read_file("map") == map
+  (ran, outputs.map(output => read_file("./{output[2..]}")))
+}
+
+// A drawing as each kind of map, with the options that save its files other than the picture.
+fn each_kind_of(map: Patchy) -> (Text, Text) {
+  if each(false, true) {
+    (raster_text(map.drawing()), "--green 1 --csv csv --labels labels")
+  } else {
+    (map.drawing().replace("?", "~"), "")
+  }
+}
+
+test "a mark at the start changes no report, file or refusal" (map: Patchy, cut: u16)
+    with scenarios {
+  (whole, options) = each_kind_of(map)
+  source = each("map", "")
+  with_tool(() => {
+    for (text, picture) in [
+      (whole[..], "picture"),
+      (whole[..], "map"),
+      (whole[..Int(cut) % whole.size], "picture"),
+    ] {
+      expect effects_of(mark + text, source, "{options} --picture {picture}")
+        == effects_of(text, source, "{options} --picture {picture}")
+    }
+  })
+}
+
+test "a mark anywhere else is refused" (map: Patchy, place: u16) with scenarios {
+  (text, options) = each_kind_of(map)
+  at = 1 + Int(place) % text.size
+  misplaced = "{text[..at]}{mark}{text[at..]}"
+  with_tool(() => {
+    for input in [misplaced, mark + misplaced, mark + mark + text] {
+      ran = run_command("measure {options}", input: input)
+      expect ran.exit_code == 2 and ran.stdout == ""
+    }
+  })
+}
+
+test "no output replaces a marked map that's piped in" with scenarios {
+  option = each(outputs)
+  marked = mark + small_town
+  scenarios.run(main, autostart: false, files: [("town.asc", marked)], () => {
+    expect run_command("measure --green 10 {option} town.asc", input: marked)
+      == refusal("{option} names the map (see --help)")
+    expect read_file("town.asc") == marked
+  })
+}
