@@ -39,8 +39,11 @@ listed at its first cell in reading order, counting from 0 at the top left.
     messages: 18 sent, 2 lost, 0 repeated, 0 stalled
     areas and connections match a single machine's
 
-It exits with 2 for a bad map or option, and 3 if a file can't be saved. An option that's given a
-value twice is refused, even if it's the same value.
+One UTF-8 byte order mark is skipped at the very start of a symbol map or a raster, and isn't copied
+to the labels. A mark anywhere else is refused.
+
+The program exits with 2 for a bad map or option, and 3 if a file can't be saved. An option that's
+given a value twice is refused, even if it's the same value.
 
 A city of 100 million cells takes about 5 seconds and 1 GB. Each green space adds about 270 bytes, so
 a checkerboard of 4 million cells takes 570 MB.

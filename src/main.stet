@@ -130,12 +130,15 @@ fn Misuse.message(self) -> LogLine {
   }
 }
 
+const byte_order_mark = "\u{feff}"
+
 // Only a raster has a header.
 fn Measure.read_map(self) -> (Grid, Header?) {
-  text = io.reader_or_stdin(@file?.path()).read_all()
+  contents = io.reader_or_stdin(@file?.path()).read_all()
+  text = contents.strip_prefix(byte_order_mark) else contents[..]
   if raster.is_raster(text) {
     // A dead end is left for its save to report, so that the other files are still saved.
-    @check_outputs(@outputs().filter(output => not is_dead_end(output.path)), text)
+    @check_outputs(@outputs().filter(output => not is_dead_end(output.path)), contents)
     parsed = raster.parse(text, @green else fail Misuse.no_green_list)
     return (parsed.grid, parsed.header)
   }
@@ -144,13 +147,13 @@ fn Measure.read_map(self) -> (Grid, Header?) {
   if @min_area is not none { fail Misuse.raster_only("--min-area") }
   if @csv is not none { fail Misuse.raster_only("--csv") }
   if @labels is not none { fail Misuse.raster_only("--labels") }
-  @check_outputs(@outputs(), text)
+  @check_outputs(@outputs(), contents)
   (land.parse(text), none)
 }
 
-fn Measure.check_outputs(self, outputs: [Output], text: [u8]) {
+fn Measure.check_outputs(self, outputs: [Output], contents: [u8]) {
   for index, output in outputs {
-    if @holds_map(output.path, text) { fail Misuse.names_the_map(output.option) }
+    if @holds_map(output.path, contents) { fail Misuse.names_the_map(output.option) }
     for earlier in outputs[..index] {
       if are_one_file(earlier.path, output.path) {
         fail Misuse.name_one_file(earlier.option, output.option)
@@ -162,15 +165,16 @@ fn Measure.check_outputs(self, outputs: [Output], text: [u8]) {
 
   // An empty file has no map to lose.
   if io.stat(report_path) is some(stat) and stat.kind == :file and stat.size > 0 {
-    if @holds_map(report_path, text) { fail Misuse.report_in_the_map }
+    if @holds_map(report_path, contents) { fail Misuse.report_in_the_map }
   }
 }
 
-// A map that's piped in has no name to compare, so its file is also known by what it holds.
-fn Measure.holds_map(self, path: Path, text: [u8]) -> Bool {
+// A map that's piped in has no name to compare, so its file is also known by what it holds. That
+// includes any byte order mark.
+fn Measure.holds_map(self, path: Path, contents: [u8]) -> Bool {
   if @file is some(map) and io.is_same_file(map.path(), path) { return true }
   stat = io.stat(path) else return false
-  stat.kind == :file and stat.size == text.size and io.read(path) == text
+  stat.kind == :file and stat.size == contents.size and io.read(path) == contents
 }
 
 // `is_same_file` knows hard links, and `is_within` knows files that don't exist yet. A path that
