@@ -1,11 +1,7 @@
 # Notes
 
 ## Open questions about the spec
-- **Should `--min-tile` also keep a small tile whole when its worker gives up on it?** The ticket
-  keeps one whole whenever its job "comes to nothing". But rule 4 says that a tile over a worker's
-  allowance is quartered, and one that no worker can afford would be assigned forever, against rule 5.
-  So here only a silence leaves a small tile whole. One that's given up for memory or time is
-  quartered, traced and counted as any other is, even if a faster worker could have done it.
+None.
 
 ## Rules that must always hold
 1. The accepted tiles cover every cell of the map exactly once. A tile and its quarters never both
@@ -47,9 +43,7 @@
   the memory for a whole row's cells, or for a run of green, before it spends any time on them.
 - `--trace` and `--raster` may be repeated, since they have no value to lose.
 - Spaces of equal area, and the tiles, are listed in reading order.
-- `--picture`, `--csv` and `--labels` replace their files, but are refused if that file holds the map
-  being measured, even one that was piped in. Two of them that lead to one file are refused, however
-  they spell it.
+- A file that's an exact copy of the map is protected from the outputs, just as the map is.
 - A hard or symbolic link to the report's file is refused, even one that goes by way of /dev/stdout.
   A stream's own name, such as /dev/stdout or /dev/fd/1, is written ahead of the report.
 - The files are saved before the report is printed, so `| head` doesn't lose them. But a pipe that

@@ -57,6 +57,11 @@ another of them, or the file that the report goes to, as in `--csv out > out` or
 A survey whose report would go into the map, as with `>> town.asc`, is refused too. But with
 `> town.asc`, the shell empties the map before the program starts.
 
+There are two more limits:
+- A piped map's file is protected only if the map arrives byte for byte. If `tr` or `sed` changes it
+  on the way, an output can replace that file.
+- Saving to a named pipe fails with exit 3.
+
 ## Pictures
 A picture's longer side is about 1536 pixels, and at that size the patchwork's lines are one pixel
 wide. They grow with the picture when you zoom in.
@@ -77,12 +82,13 @@ The patchwork can still have sides shorter than N, in two ways:
 - A tile that isn't small is quartered as usual. With `--stalls 30`, the city's tiles go down to 6 by
   4, and `--min-tile 16` stops them at 12 by 8.
 - A tile that a worker gives up on, for memory or time, is quartered even if it's small. Otherwise
-  the survey might never finish.
+  the survey might never finish. That's so even if a faster worker could have done it.
 
 ## Rasters
 A map whose first word is `ncols` is an Esri ASCII raster, in meters. Its header has `ncols`, `nrows`,
 `xllcorner` or `xllcenter`, `yllcorner` or `yllcenter`, `cellsize` (0.01 to 10000) and perhaps
-`NODATA_value`, in that order. A whole number follows for each cell, northern row first.
+`NODATA_value`, in that order. A whole number follows for each cell, northern row first. The last
+line needs no ending, so a file that's cut inside its last class goes unnoticed.
 
     $ cat town.asc
     ncols 3
