@@ -43,7 +43,7 @@ One UTF-8 byte order mark is skipped at the very start of a symbol map or a rast
 to the labels. A mark anywhere else is refused.
 
 The program exits with 2 for a bad map or option, and 3 if a file can't be saved. An option that's
-given a value twice is refused, even if it's the same value.
+given a value twice is refused, even if it's the same value. `--trace` and `--raster` may be repeated.
 
 A city of 100 million cells takes about 5 seconds and 1 GB. Each green space adds about 270 bytes, so
 a checkerboard of 4 million cells takes 570 MB.
@@ -51,8 +51,12 @@ a checkerboard of 4 million cells takes 570 MB.
 ## Saved files
 `--picture`, `--csv` and `--labels` replace their files. One is refused if it would replace the map,
 another of them, or the file that the report goes to, as in `--csv out > out` or `--csv out >> out`.
-`--csv /dev/stdout > out` puts the CSV ahead of the report. The program can't see past a pipe, so
-`--csv out | tee out` isn't refused.
+A stream's own name, such as /dev/stdout or /dev/fd/1, is allowed, so `--csv /dev/stdout > out` puts
+the CSV ahead of the report. The program can't see past a pipe, so `--csv out | tee out` isn't refused.
+
+The files are saved before the report is printed, so `| head` doesn't lose them. But a pipe that
+closes during `--trace` ends the survey there. If a save fails, the other files are still saved and
+the report is still printed.
 
 A survey whose report would go into the map, as with `>> town.asc`, is refused too. But with
 `> town.asc`, the shell empties the map before the program starts.
