@@ -1,14 +1,31 @@
 // These tests run the real main on a simulated machine.
 import sim
 import tasks
-import server/scenarios { CommandResult, read_file, run_command }
+import server/scenarios { CommandResult, read_file, run_command, write_file }
 import ./protocol
 import ./samples { Patchy, SmallSide, ample, grid_of, raster_text }
 
-const park = "pp..\npw.#\n..pp\n~.pp\n.ppp\n"
-const perfect = "--loss 0 --repeats 0 --stalls 0 --delay 0s"
+// README.md's symbol map.
+pub const park = "pp..\npw.#\n..pp\n~.pp\n.ppp\n"
 
-const town = """
+// Its sides are odd and unequal, so its quarters all differ in size.
+pub const meadow = "pp..w.p\np.#.ww.\n..pp.~p\n"
+
+// README.md's raster.
+pub const town = """
+  ncols 3
+  nrows 2
+  xllcorner 500
+  yllcorner 200
+  cellsize 10
+  NODATA_value -9
+  10 10 50
+  -9 50 41
+
+  """
+
+// A raster as a GIS writes one, with spaces that are cut and spaces that aren't.
+pub const district = """
   ncols        7
   nrows        6
   xllcorner    440720.000000000000
@@ -24,12 +41,28 @@ const town = """
 
   """
 
-fn with_tool(scene: fn()) {
-  scenarios.run(main, autostart: false, files: [("park", park), ("town.asc", town)], scene)
+pub const tiny = "ncols 2\nnrows 2\nxllcorner 0\nyllcorner 0\ncellsize 10\n1 2\n2 1\n"
+
+pub const no_faults = "--loss 0 --repeats 0 --stalls 0 --delay 0s"
+pub const survey_district = "measure district.asc --green 10,41-43"
+
+// A scene that needs another file writes it with `write_file`.
+pub fn with_tool(scene: fn()) {
+  scenarios.run(
+    main,
+    autostart: false,
+    files: [("park", park), ("town.asc", town), ("district.asc", district)],
+    scene,
+  )
 }
 
-fn refusal(message: Str) -> CommandResult {
+pub fn refusal(message: Str) -> CommandResult {
   CommandResult { exit_code: 2, stderr: "map-tiles: {message}\n" }
+}
+
+// For a refusal that std/cli words, and not this program.
+pub fn expect_refused_by_name(ran: CommandResult, option: Str) {
+  expect ran.exit_code == 2 and ran.stdout == "" and ran.stderr.contains(option)
 }
 
 test "prints each green space's area, and the patchwork" with scenarios {
@@ -56,7 +89,7 @@ test "prints each green space's area, and the patchwork" with scenarios {
 
     """
   with_tool(() => {
-    options = "--workers 1 --memory 70 {perfect}"
+    options = "--workers 1 --memory 70 {no_faults}"
     expect run_command("measure park {options}") == CommandResult { stdout: expected }
     expect run_command("measure {options}", input: park) == CommandResult { stdout: expected }
     expect run_command("measure --min-tile 2 {options}", input: park)
@@ -75,7 +108,7 @@ test "traces each decision before the report" with scenarios {
     Green spaces
     """
   with_tool(() => {
-    expect run_command("measure --trace --workers 2 --memory 33 {perfect}", input: "p.").stdout
+    expect run_command("measure --trace --workers 2 --memory 33 {no_faults}", input: "p.").stdout
       .starts_with(expected)
   })
 }
@@ -132,7 +165,7 @@ test "the allowance is just what the options say, above the defaults too" with s
       ("--memory 46399 --time 44000us", "1 for memory, 0 for time"),
       ("--memory 46400 --time 43999us", "0 for memory, 1 for time"),
     ] {
-      expect run_command("measure --workers 1 {allowance} {perfect}", input: map).stdout
+      expect run_command("measure --workers 1 {allowance} {no_faults}", input: map).stdout
         .contains("quartered: {quartered}")
     }
   })
@@ -162,8 +195,7 @@ test "an option that's out of range is refused by name" with scenarios {
       "--workers=0", "--memory=32", "--time=83us", "--loss=100", "--repeats=101", "--stalls=-1",
       "--delay=-1s",
     ] {
-      ran = run_command("measure park {option}")
-      expect ran.exit_code == 2 and ran.stdout == "" and ran.stderr.contains(option.cut('=').0)
+      expect_refused_by_name(run_command("measure park {option}"), option.cut('=').0)
     }
   })
 }
@@ -238,7 +270,7 @@ test "a raster's spaces are listed in meters, with their edges" with scenarios {
 
     """
   with_tool(() => {
-    expect run_command("measure town.asc --green 10,41-43 --workers 1 {perfect}")
+    expect run_command("measure district.asc --green 10,41-43 --workers 1 {no_faults}")
       == CommandResult { stdout: expected }
   })
 }
@@ -279,8 +311,8 @@ test "the least area leaves out whole spaces, and not their pieces in small tile
     """
   with_tool(() => {
     expect run_command(
-      "measure --green 10,41-43 --min-area 300 --memory 70 --workers 1 {perfect}",
-      input: town,
+      "measure --green 10,41-43 --min-area 300 --memory 70 --workers 1 {no_faults}",
+      input: district,
     ) == CommandResult { stdout: expected }
   })
 }
@@ -309,7 +341,7 @@ test "a raster may give a cell's center, and halves are rounded away from zero" 
     """
   map = "NCOLS 4\r\nNROWS 3\r\nXLLCENTER -1e+01\r\nYLLCENTER 0\r\nCELLSIZE 0.25\r\nnodata_value 0\r\n1 0 2\t-1 7\r\n7 2 7 0 7 7 7"
   with_tool(() => {
-    expect run_command("measure --green 0-2 --workers 1 {perfect}", input: map)
+    expect run_command("measure --green 0-2 --workers 1 {no_faults}", input: map)
       == CommandResult { stdout: expected }
   })
 }
@@ -338,12 +370,10 @@ test "the least area is compared with the rounded area" with scenarios {
     """
   map = "ncols 3\nnrows 3\nxllcorner 0\nyllcorner 0\ncellsize 9.999999999998\n1 2 2\n2 1 2\n2 2 2\n"
   with_tool(() => {
-    expect run_command("measure --green 1 --min-area 100 --workers 1 {perfect}", input: map)
+    expect run_command("measure --green 1 --min-area 100 --workers 1 {no_faults}", input: map)
       == CommandResult { stdout: expected }
   })
 }
-
-const tiny = "ncols 2\nnrows 2\nxllcorner 0\nyllcorner 0\ncellsize 10\n1 2\n2 1\n"
 
 test "a bad raster is refused, and so is one with no green list" with scenarios {
   with_tool(() => {
@@ -369,8 +399,7 @@ test "a bad green list or least area is refused by name" with scenarios {
       "--min-area=0.001 --green=1",
       "--min-area=big --green=1",
     ] {
-      ran = run_command("measure town.asc {options}")
-      expect ran.exit_code == 2 and ran.stdout == "" and ran.stderr.contains(options.cut('=').0)
+      expect_refused_by_name(run_command("measure district.asc {options}"), options.cut('=').0)
     }
   })
 }
@@ -407,13 +436,14 @@ test "a raster is surveyed just like a symbol map with the same green" (map: Pat
 
 test "a raster's picture counts only the listed spaces" with scenarios {
   with_tool(() => {
-    expect run_command("measure town.asc --green 10,41-43 --min-area 300 --picture svg").exit_code
-      == 0
+    expect run_command(
+      "measure district.asc --green 10,41-43 --min-area 300 --picture svg"
+    ).exit_code == 0
     expect read_file("svg") is some(svg) and svg.contains("<title>2 green spaces in ")
   })
 }
 
-const town_csv = """
+const district_csv = """
   space,cells,m2,west,south,east,north,cut
   1,4,400.00,440750.00,3750150.00,440770.00,3750170.00,no
   2,3,300.00,440720.00,3750160.00,440740.00,3750180.00,yes
@@ -423,16 +453,14 @@ const town_csv = """
 
   """
 
-const survey_town = "measure town.asc --green 10,41-43"
-
 test "saves the table as CSV, and prints the same report" with scenarios {
   with_tool(() => {
-    expect run_command("{survey_town} --csv spaces.csv") == run_command(survey_town)
-    expect read_file("spaces.csv") == town_csv
+    expect run_command("{survey_district} --csv spaces.csv") == run_command(survey_district)
+    expect read_file("spaces.csv") == district_csv
   })
 }
 
-const town_labels = """
+const district_labels = """
   ncols        7
   nrows        6
   xllcorner    440720.000000000000
@@ -450,12 +478,12 @@ const town_labels = """
 
 test "saves each cell's listed space as a raster" with scenarios {
   with_tool(() => {
-    expect run_command("{survey_town} --csv spaces.csv --labels spaces.asc")
-      == run_command(survey_town)
-    expect read_file("spaces.asc") == town_labels and read_file("spaces.csv") == town_csv
-    expect run_command("{survey_town} --min-area 100.01 --labels spaces.asc").exit_code == 0
+    expect run_command("{survey_district} --csv spaces.csv --labels spaces.asc")
+      == run_command(survey_district)
+    expect read_file("spaces.asc") == district_labels and read_file("spaces.csv") == district_csv
+    expect run_command("{survey_district} --min-area 100.01 --labels spaces.asc").exit_code == 0
     expect read_file("spaces.asc")
-      == town_labels.replace("0 3 0 0 0 4 0\n0 0 0 5", "0 0 0 0 0 0 0\n0 0 0 0")
+      == district_labels.replace("0 3 0 0 0 4 0\n0 0 0 5", "0 0 0 0 0 0 0\n0 0 0 0")
   })
 }
 
@@ -479,7 +507,7 @@ test "the table, CSV and labels don't depend on how the survey went" (
   text = raster_text(map.drawing())
   options = "--workers {Int(workers) + 1} --memory {Int(memory) + 33} --time 300us --seed={seed}"
   with_tool(() => {
-    expected = results_of(text, perfect)
+    expected = results_of(text, no_faults)
     stormy = "{options} --loss 30 --repeats 30 --stalls 30"
     expect results_of(text, stormy) == expected
     expect results_of(text, "{stormy} --min-tile {min_tile}") == expected
@@ -494,10 +522,12 @@ test "no output replaces the raster, and a refusal saves nothing" with scenarios
   files = others.map(other => "{other} {other[2..]}").join(" ")
   with_tool(() => {
     refused = refusal("{option} names the map (see --help)")
-    expect run_command("{survey_town} {files} {option} ./town.asc") == refused
-    expect run_command("measure --green 10 {files} {option} town.asc", input: town) == refused
-    expect run_command("measure --green 10 {files}", input: town + "1").exit_code == 2
-    expect read_file("town.asc") == town
+    expect run_command("{survey_district} {option} district.asc") == refused
+    expect run_command("{survey_district} {files} {option} ./district.asc") == refused
+    expect run_command("measure --green 10 {files} {option} district.asc", input: district)
+      == refused
+    expect run_command("measure --green 10 {files}", input: district + "1").exit_code == 2
+    expect read_file("district.asc") == district
       and others.all(other => read_file("./{other[2..]}") is none)
   })
 }
@@ -507,7 +537,7 @@ test "two outputs that name one file are refused, whether or not it exists" with
     for index, second in outputs {
       for first in outputs[..index] {
         for file in ["park", "new"] {
-          expect run_command("{survey_town} {first} {file} {second} ./{file}")
+          expect run_command("{survey_district} {first} {file} {second} ./{file}")
             == refusal("{first} and {second} name the same file (see --help)")
         }
       }
@@ -522,17 +552,10 @@ test "if one file can't be saved, the others are, and the report is printed" wit
   others = outputs.filter(other => other != option)
   files = others.map(other => "{other} {other[2..]}").join(" ")
   with_tool(() => {
-    ran = run_command("{survey_town} {files} {option} nowhere/file")
-    expect ran.exit_code == 3 and ran.stdout == run_command(survey_town).stdout
+    ran = run_command("{survey_district} {files} {option} nowhere/file")
+    expect ran.exit_code == 3 and ran.stdout == run_command(survey_district).stdout
     expect ran.stderr == "map-tiles: \"nowhere/file\": no such file or folder\n"
     expect others.all(other => read_file("./{other[2..]}") is not none)
-  })
-}
-
-test "the labels are refused if they name the map" with scenarios {
-  scenarios.run(main, autostart: false, files: [("town.asc", tiny)], () => {
-    expect run_command("measure town.asc --green 1 --labels town.asc")
-      == refusal("--labels names the map (see --help)")
   })
 }
 
@@ -551,7 +574,6 @@ test "a city's raster is the same city, in classes" with scenarios {
   })
 }
 
-const meadow = "pp..w.p\np.#.ww.\n..pp.~p\n"
 const lossy = "--loss 50 --stalls 0 --repeats 0 --workers 2 --seed 1"
 
 test "a silent map that's small is assigned again whole" with scenarios {
@@ -709,8 +731,10 @@ test "a raster's small tiles stay whole too" with scenarios {
 test "--min-tile takes a whole number from 1 to 1000000, and is in the help" with scenarios {
   with_tool(() => {
     for value in ["0", "-1", "2.5", "1000001", "99999999999999999999", "big"] {
-      ran = run_command("measure --min-tile {value}", input: "pp\np.\n")
-      expect ran.exit_code == 2 and ran.stdout == "" and ran.stderr.contains("--min-tile")
+      expect_refused_by_name(
+        run_command("measure --min-tile {value}", input: "pp\np.\n"),
+        "--min-tile",
+      )
     }
 
     expect run_command("measure park --min-tile 1000000").exit_code == 0
@@ -721,15 +745,12 @@ test "--min-tile takes a whole number from 1 to 1000000, and is in the help" wit
 test "a small tile that's over the allowance is quartered, so that the survey ends" with scenarios {
   (allowance, quartered) =
     each(("--memory 70", "1 for memory, 0 for time"), ("--time 84us", "0 for memory, 1 for time"))
-  command = "measure park --trace --workers 1 {allowance} {perfect}"
+  command = "measure park --trace --workers 1 {allowance} {no_faults}"
   with_tool(() => {
     ran = run_command("{command} --min-tile 5")
     expect ran == run_command(command) and ran.stdout.contains("quartered: {quartered}")
   })
 }
-
-// The raster in README.md.
-const small_town = "ncols 3\nnrows 2\nxllcorner 500\nyllcorner 200\ncellsize 10\nNODATA_value -9\n10 10 50\n-9 50 41\n"
 
 test "an option that's given a value twice is refused, even if it's the same one" with scenarios {
   with_tool(() => {
@@ -740,8 +761,7 @@ test "an option that's given a value twice is refused, even if it's the same one
       ("measure --delay=20ms park --delay 20ms", "--delay"),
       ("city --width 2 --height 1 --width 3", "--width"),
     ] {
-      expect run_command(command, input: small_town)
-        == refusal("{option} was given twice (see --help)")
+      expect run_command(command, input: town) == refusal("{option} was given twice (see --help)")
     }
 
     expect read_file("a") is none and read_file("b") is none
@@ -779,9 +799,10 @@ test "a raster's byte order mark is skipped, and isn't copied to the labels" wit
     areas and connections match a single machine's
 
     """
-  marked = mark + small_town.replace("\n", "\r\n")
-  scenarios.run(main, autostart: false, files: [("town.asc", marked)], () => {
-    expect run_command("measure town.asc --green 10,41 --labels spaces.asc --workers 1 {perfect}")
+  marked = mark + town.replace("\n", "\r\n")
+  with_tool(() => {
+    write_file("town.asc", marked)
+    expect run_command("measure town.asc --green 10,41 --labels spaces.asc --workers 1 {no_faults}")
       == CommandResult { stdout: expected }
     expect read_file("spaces.asc") is some(labels) and labels.starts_with("ncols 3\n")
   })
@@ -808,7 +829,7 @@ test "a symbol map's byte order mark is skipped, but not one on a later line" wi
 
     """
   with_tool(() => {
-    expect run_command("measure --workers 1 {perfect}", input: "{mark}pw.\n#.p\n")
+    expect run_command("measure --workers 1 {no_faults}", input: "{mark}pw.\n#.p\n")
       == CommandResult { stdout: expected }
     expect run_command("measure", input: "{mark}pp\n{mark}p.\n")
       == refusal("line 2, column 1: expected one of p w # . ~")
@@ -817,8 +838,8 @@ test "a symbol map's byte order mark is skipped, but not one on a later line" wi
 
 // Returns all that a survey prints and saves. `source` is "map", or empty to pipe the map in.
 fn effects_of(map: Str, source: Str, options: Str) -> (CommandResult, List<Text?>) {
-  scenarios.write_file("map", map)
-  for output in outputs { scenarios.write_file("./{output[2..]}", "unsaved") }
+  write_file("map", map)
+  for output in outputs { write_file("./{output[2..]}", "unsaved") }
   ran = run_command("measure {source} {options}", input: if source == "" { map } else { "" })
   expect read_file("map") == map
   (ran, outputs.map(output => read_file("./{output[2..]}")))
@@ -863,8 +884,9 @@ test "a mark anywhere else is refused" (map: Patchy, place: u16) with scenarios 
 
 test "no output replaces a marked map that's piped in" with scenarios {
   option = each(outputs)
-  marked = mark + small_town
-  scenarios.run(main, autostart: false, files: [("town.asc", marked)], () => {
+  marked = mark + town
+  with_tool(() => {
+    write_file("town.asc", marked)
     expect run_command("measure --green 10 {option} town.asc", input: marked)
       == refusal("{option} names the map (see --help)")
     expect read_file("town.asc") == marked
