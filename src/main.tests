@@ -45,6 +45,29 @@ pub const tiny = "ncols 2\nnrows 2\nxllcorner 0\nyllcorner 0\ncellsize 10\n1 2\n
 
 pub const no_faults = "--loss 0 --repeats 0 --stalls 0 --delay 0s"
 pub const survey_district = "measure district.asc --green 10,41-43"
+pub const survey_town = "measure town.asc --green 10,41 --workers 1 {no_faults}"
+
+pub const town_report = """
+  Green spaces, largest first
+  space  cells      m2    west   south    east   north  cut
+      1      2  200.00  500.00  210.00  520.00  220.00  yes
+      2      1  100.00  520.00  200.00  530.00  210.00  yes
+
+  Patchwork
+  width  height  x  y
+      3       2  0  0
+
+  Summary
+  green spaces: 2, with 3 of the map's 6 cells
+  too small to list: 0, with 0 of the map's 6 cells
+  cells with no data: 1
+  tiles accepted: 1, the last at 0.000046s
+  tiles quartered: 0 for memory, 0 for time, 0 for silence
+  results dropped: 0 late, 0 inside a larger tile, 0 repeated
+  messages: 3 sent, 0 lost, 0 repeated, 0 stalled
+  areas and connections match a single machine's
+
+  """
 
 // A scene that needs another file writes it with `write_file`.
 pub fn with_tool(scene: fn()) {
@@ -171,8 +194,97 @@ test "the allowance is just what the options say, above the defaults too" with s
   })
 }
 
-test "a map with no green has no spaces" with scenarios {
+test "a tile that takes too long is quartered for time" with scenarios {
+  expected = """
+    0.000000s dispatcher assigns 4x4 at (0, 0) to worker 1
+    0.000084s dispatcher quarters 4x4 at (0, 0): it takes too long
+    0.000084s dispatcher assigns 2x2 at (0, 0) to worker 1
+    0.000128s collector accepts 2x2 at (0, 0)
+    0.000128s dispatcher assigns 2x2 at (2, 0) to worker 1
+    0.000132s collector accepts 2x2 at (2, 0)
+    0.000132s dispatcher assigns 2x2 at (0, 2) to worker 1
+    0.000136s collector accepts 2x2 at (0, 2)
+    0.000136s dispatcher assigns 2x2 at (2, 2) to worker 1
+    0.000180s collector accepts 2x2 at (2, 2)
+    Green spaces, largest first
+    area  x  y
+       4  0  0
+       4  2  2
+
+    Patchwork
+    width  height  x  y
+        2       2  0  0
+        2       2  2  0
+        2       2  0  2
+        2       2  2  2
+
+    Summary
+    green spaces: 2, with 8 of the map's 16 cells
+    tiles accepted: 4, the last at 0.000180s
+    tiles quartered: 0 for memory, 1 for time, 0 for silence
+    results dropped: 0 late, 0 inside a larger tile, 0 repeated
+    messages: 14 sent, 0 lost, 0 repeated, 0 stalled
+    areas and connections match a single machine's
+
+    """
   with_tool(() => {
+    expect run_command(
+      "measure --time 84us --trace --workers 1 {no_faults}",
+      input: "pp..\npp..\n..ww\n..ww\n",
+    ) == CommandResult { stdout: expected }
+  })
+}
+
+test "a single row that needs too much memory is halved" with scenarios {
+  expected = """
+    Green spaces, largest first
+    area  x  y
+       2  0  0
+       2  5  0
+       1  3  0
+
+    Patchwork
+    width  height  x  y
+        2       1  0  0
+        2       1  2  0
+        3       1  4  0
+
+    Summary
+    green spaces: 3, with 5 of the map's 7 cells
+    tiles accepted: 3, the last at 0.000118s
+    tiles quartered: 2 for memory, 0 for time, 0 for silence
+    results dropped: 0 late, 0 inside a larger tile, 0 repeated
+    messages: 13 sent, 0 lost, 0 repeated, 0 stalled
+    areas and connections match a single machine's
+
+    """
+  with_tool(() => {
+    expect run_command("measure --memory 40 --workers 1 {no_faults}", input: "pw.p.pp\n")
+      == CommandResult { stdout: expected }
+  })
+}
+
+test "a map with no green has no spaces" with scenarios {
+  expected = """
+    Green spaces, largest first
+    area  x  y
+
+    Patchwork
+    width  height  x  y
+        3       2  0  0
+
+    Summary
+    green spaces: 0, with 0 of the map's 6 cells
+    tiles accepted: 1, the last at 0.000006s
+    tiles quartered: 0 for memory, 0 for time, 0 for silence
+    results dropped: 0 late, 0 inside a larger tile, 0 repeated
+    messages: 3 sent, 0 lost, 0 repeated, 0 stalled
+    areas and connections match a single machine's
+
+    """
+  with_tool(() => {
+    expect run_command("measure --workers 1 {no_faults}", input: "#.~\n..#\n")
+      == CommandResult { stdout: expected }
     expect run_command("measure", input: "#.\n").stdout
       .contains("green spaces: 0, with 0 of the map's 2 cells")
   })
@@ -197,6 +309,8 @@ test "an option that's out of range is refused by name" with scenarios {
     ] {
       expect_refused_by_name(run_command("measure park {option}"), option.cut('=').0)
     }
+
+    expect_refused_by_name(run_command("measure --loss 100", input: "pp\n"), "--loss")
   })
 }
 
@@ -407,8 +521,29 @@ test "a bad green list or least area is refused by name" with scenarios {
 test "a symbol map refuses a raster's options" with scenarios {
   with_tool(() => {
     for option in ["--green", "--min-area", "--csv", "--labels"] {
-      expect run_command("measure park {option} 0")
-        == refusal("{option} is only for a raster, whose first word is ncols (see --help)")
+      refused = refusal("{option} is only for a raster, whose first word is ncols (see --help)")
+      expect run_command("measure park {option} 0") == refused
+      expect run_command("measure {option} 0", input: "pp\n") == refused
+    }
+  })
+}
+
+test "of several mistakes, the same one is always refused first" with scenarios {
+  with_tool(() => {
+    write_file("bad.txt", "px")
+    write_file("bad.asc", "ncols 0")
+    for (arguments, first) in [
+      ("bad.txt --picture bad.txt --labels a --csv b --min-area 0 --green 1", "--green is only"),
+      ("bad.txt --picture bad.txt --labels a --csv b --min-area 0", "--min-area is only"),
+      ("bad.txt --picture bad.txt --labels a --csv b", "--csv is only"),
+      ("bad.txt --picture bad.txt --labels a", "--labels is only"),
+      ("bad.txt --picture bad.txt", "--picture names the map"),
+      ("bad.asc --csv bad.asc --picture bad.asc", "--picture names the map"),
+      ("bad.asc --labels bad.asc --csv a --picture a", "--picture and --csv name the same"),
+      ("bad.asc --labels bad.asc", "--labels names the map"),
+      ("bad.asc", "a raster needs --green"),
+    ] {
+      expect run_command("measure {arguments}").stderr.starts_with("map-tiles: {first}")
     }
   })
 }
@@ -544,6 +679,8 @@ test "two outputs that name one file are refused, whether or not it exists" with
     }
 
     expect read_file("park") == park and read_file("new") is none
+    expect run_command("measure town.asc --green 10 --csv spaces --labels ./spaces")
+      == refusal("--csv and --labels name the same file (see --help)")
   })
 }
 
@@ -556,6 +693,35 @@ test "if one file can't be saved, the others are, and the report is printed" wit
     expect ran.exit_code == 3 and ran.stdout == run_command(survey_district).stdout
     expect ran.stderr == "map-tiles: \"nowhere/file\": no such file or folder\n"
     expect others.all(other => read_file("./{other[2..]}") is not none)
+  })
+}
+
+test "labels that are saved after a failed CSV can be surveyed in turn" with scenarios {
+  expected = """
+    Green spaces, largest first
+    space  cells      m2    west   south    east   north  cut
+        1      1  100.00  520.00  200.00  530.00  210.00  yes
+
+    Patchwork
+    width  height  x  y
+        3       2  0  0
+
+    Summary
+    green spaces: 1, with 1 of the map's 6 cells
+    too small to list: 0, with 0 of the map's 6 cells
+    cells with no data: 1
+    tiles accepted: 1, the last at 0.000026s
+    tiles quartered: 0 for memory, 0 for time, 0 for silence
+    results dropped: 0 late, 0 inside a larger tile, 0 repeated
+    messages: 3 sent, 0 lost, 0 repeated, 0 stalled
+    areas and connections match a single machine's
+
+    """
+  with_tool(() => {
+    ran = run_command("{survey_town} --csv nowhere/spaces.csv --labels spaces.asc")
+    expect ran.exit_code == 3 and ran.stdout == town_report and ran.stderr.contains("nowhere")
+    expect run_command("measure spaces.asc --green 2 --workers 1 {no_faults}")
+      == CommandResult { stdout: expected }
   })
 }
 
@@ -778,32 +944,10 @@ test "a flag may be repeated, since it has no value to lose" with scenarios {
 const mark = "\u{feff}"
 
 test "a raster's byte order mark is skipped, and isn't copied to the labels" with scenarios {
-  expected = """
-    Green spaces, largest first
-    space  cells      m2    west   south    east   north  cut
-        1      2  200.00  500.00  210.00  520.00  220.00  yes
-        2      1  100.00  520.00  200.00  530.00  210.00  yes
-
-    Patchwork
-    width  height  x  y
-        3       2  0  0
-
-    Summary
-    green spaces: 2, with 3 of the map's 6 cells
-    too small to list: 0, with 0 of the map's 6 cells
-    cells with no data: 1
-    tiles accepted: 1, the last at 0.000046s
-    tiles quartered: 0 for memory, 0 for time, 0 for silence
-    results dropped: 0 late, 0 inside a larger tile, 0 repeated
-    messages: 3 sent, 0 lost, 0 repeated, 0 stalled
-    areas and connections match a single machine's
-
-    """
   marked = mark + town.replace("\n", "\r\n")
   with_tool(() => {
     write_file("town.asc", marked)
-    expect run_command("measure town.asc --green 10,41 --labels spaces.asc --workers 1 {no_faults}")
-      == CommandResult { stdout: expected }
+    expect run_command("{survey_town} --labels spaces.asc") == CommandResult { stdout: town_report }
     expect read_file("spaces.asc") is some(labels) and labels.starts_with("ncols 3\n")
   })
 }
