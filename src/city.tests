@@ -3,9 +3,9 @@ fn text_of(width: Side, height: Side, seed: Int) -> Text {
   List.filled_by(height, row => city.line(row)).join("\n")
 }
 
-type SmallSide = Int where 1 <= it <= 30
+type CitySide = Int where 1 <= it <= 30
 
-test "any city reads back as a map of its size" (width: SmallSide, height: SmallSide, seed: Int) {
+test "any city reads back as a map of its size" (width: CitySide, height: CitySide, seed: Int) {
   grid = land.parse(text_of(width, height, seed))
   expect grid.width == width and grid.height == height
 }

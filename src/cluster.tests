@@ -5,7 +5,7 @@ import ./protocol { Decision }
 import ./samples { SmallSide, Speckled, expect_right, fits }
 
 type Move = deliver(u8) | deliver_a_copy(u8) | lose(u8) | ring(u8)
-type FewWorkers = Int where 1 <= it <= 4
+type UpToFourWorkers = Int where 1 <= it <= 4
 type TightMemory = Int where 33 <= it <= 2000
 
 // The outbox is never emptied, so it holds whatever is still under way.
@@ -52,7 +52,7 @@ fn Game.finish(edit self) {
 
 test "whatever the adversary does first, the survey ends right" (
   map: Speckled,
-  workers: FewWorkers,
+  workers: UpToFourWorkers,
   memory: TightMemory,
   min_tile: SmallSide,
   moves: List<Move>,

@@ -121,7 +121,7 @@ test "with 16 jobs running, a tile that counts shortens patience by a thirty-sec
 // Each step is news of one of the jobs so far, which may be long over.
 type News = given_up | silent | counted
 data Step { news: News, pick: u8 }
-type FewWorkers = Int where 1 <= it <= 16
+type UpToSixteenWorkers = Int where 1 <= it <= 16
 type FewCells = Int where 1 <= it <= 9
 
 // What README.md and NOTES.md say of the dispatcher. `given` has the patience for each job.
@@ -173,7 +173,7 @@ fn Dispatcher.sit_through(edit self, job: Job, patience: F64, edit outbox: Outbo
 }
 
 test "whatever the news, patience follows its rule and no worker is idle while a tile waits" (
-  workers: FewWorkers,
+  workers: UpToSixteenWorkers,
   min_tile: FewCells,
   steps: List<Step>,
 ) {

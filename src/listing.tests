@@ -1,13 +1,7 @@
-import ./samples { Patchy, cells_of, drawn_raster }
-
-// Each cell is 100 square meters.
-fn listing_of(drawing: Str, least_area: Hundredths) -> Listing {
-  raster = drawn_raster(drawing)
-  Listing.new(raster.grid, single_machine.measure(raster.grid), raster.header.frame, least_area)
-}
+import ./samples { Patchy, cells_of, drawn_raster, listing_of }
 
 fn described(drawing: Str) -> List<Text> {
-  listing_of(drawing, 0).spaces
+  listing_of(drawing).spaces
     .map(space => "{space.cells} in {space.bounds}" + if space.is_cut { ", cut" } else { "" })
 }
 

@@ -3,7 +3,7 @@ import sim
 import tasks
 import server/scenarios { CommandResult, read_file, run_command, write_file }
 import ./protocol
-import ./samples { Patchy, SmallSide, ample, grid_of, raster_text }
+import ./samples { Patchy, SmallSide, ample, grid_of, perfect, raster_text }
 
 // README.md's symbol map.
 pub const park = "pp..\npw.#\n..pp\n~.pp\n.ppp\n"
@@ -344,8 +344,7 @@ test "a map that's read from standard input isn't replaced by its picture" with 
 
 // Surveys a map, and asks for its report as if another map had been read.
 fn is_reported(surveyed: Str, audited: Str) -> Bool {
-  faults = Faults { loss: 0, repeats: 0, stalls: 0, delay: 0s }
-  setup = Setup { workers: 1, allowance: ample, faults, seed: 1 }
+  setup = Setup { workers: 1, allowance: ample, faults: perfect, seed: 1, min_tile: 1 }
   outcome = simulation.run(grid_of(surveyed), setup, (_, _) => {})
   grid = grid_of(audited)
   answer = single_machine.measure(grid)

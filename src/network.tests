@@ -1,6 +1,6 @@
 import ./instant { start }
+import ./samples { perfect }
 
-const perfect = Faults { loss: 0, repeats: 0, stalls: 0, delay: 0s }
 const to_collector = (Node.worker(0), Node.collector)
 
 test "a perfect network delivers each message once, at once" {

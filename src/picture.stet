@@ -27,7 +27,7 @@ table ground_color(use: Use) -> Str? {
 
 // The collector doesn't know single cells, so `answer` says which space each is in. Without a
 // listing, every space is shown.
-pub fn draw(grid: Grid, answer: Answer, tiles: [Tile], listing: Listing? = none) -> Html {
+pub fn draw(grid: Grid, answer: Answer, tiles: [Tile], listing: Listing?) -> Html {
   var chosen = List<Size?>()
   for label, shade in shades.choose(grid, answer, greens.size) {
     chosen.push(if listing is some(listed) and listed.number_of(label) == 0 { none } else { shade })

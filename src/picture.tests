@@ -6,7 +6,7 @@ test "a space has one shade, one at its corner has another, and the tiles are ou
     Tile { top: 0, left: 0, bottom: 2, right: 2 },
     Tile { top: 0, left: 2, bottom: 2, right: 3 },
   ]
-  svg = draw(grid, single_machine.measure(grid), halves).text()
+  svg = draw(grid, single_machine.measure(grid), halves, none).text()
   expect svg.contains("<path fill='{greens[0]}' d='M0 0h2v1h-2z'/>")
   expect svg.contains("<path fill='{greens[1]}' d='M2 1h1v1h-1z'/>")
   expect svg.contains("<path fill='#9cc7e8' d='M2 0h1v1h-1z'/>")
@@ -81,7 +81,7 @@ test "however much there is to draw, each element is short, and nothing is left 
     Tile { top: cell.row, left: cell.column, bottom: cell.row + 1, right: cell.column + 1 }
   })
 
-  svg = draw(grid, single_machine.measure(grid), tiles)
+  svg = draw(grid, single_machine.measure(grid), tiles, none)
   expect svg.text().split('<').list().count(element => element.size > 10_000) == 0
   expect svg.text().lines().filter(line => line.contains("stroke=")).sum(line => line.count("M"))
     == tiles.size

@@ -1,7 +1,7 @@
-type FewWorkers = Int where 0 <= it <= 5
+type RotaSize = Int where 0 <= it <= 5
 type Step = pop | push(u8)
 
-test "a rota agrees with a plain list of all the workers" (workers: FewWorkers, steps: List<Step>) {
+test "a rota agrees with a plain list of all the workers" (workers: RotaSize, steps: List<Step>) {
   var rota = Rota.new(workers), queue = List.filled_by(workers, worker => worker)
   for step in steps {
     match step {

@@ -1,16 +1,20 @@
-// Maps and summaries for the other modules' tests.
+// Maps, settings and checks that the other modules' tests share.
 import random
 import ./allowance { Allowance, Meter }
 import ./audit
 import ./classes { GreenList }
 import ./collector { Findings }
+import ./frame { Hundredths }
 import ./labeling { Summary }
 import ./land { Grid }
+import ./listing { Listing }
+import ./network { Faults }
 import ./raster { Raster }
 import ./single_machine
 import ./tiles { Cell, Tile }
 
 pub const ample = Allowance { memory: 1 << 40, time: 1h }
+pub const perfect = Faults { loss: 0, repeats: 0, stalls: 0, delay: 0s }
 
 pub type SmallSide = Int where 1 <= it <= 16
 pub type Tenths = Int where 0 <= it <= 10
@@ -52,6 +56,12 @@ pub fn raster_text(drawing: Str) -> Text {
 }
 
 pub fn drawn_raster(drawing: Str) -> Raster { raster_of(raster_text(drawing), "1") }
+
+// Each cell is 100 square meters.
+pub fn listing_of(drawing: Str, least_area: Hundredths = 0) -> Listing {
+  raster = drawn_raster(drawing)
+  Listing.new(raster.grid, single_machine.measure(raster.grid), raster.header.frame, least_area)
+}
 
 // A speckled map in which some of the cells that aren't green have no data.
 pub data Patchy { speckled: Speckled, no_data: Tenths }

@@ -13,7 +13,7 @@ pub data Setup {
   allowance: Allowance,
   faults: Faults,
   seed: Int,
-  min_tile: MinTile = 1,
+  min_tile: MinTile,
 }
 
 // `covered_at` is when the collector accepted its last tile.

@@ -1,14 +1,15 @@
 import random
 import tasks
 import ./network { Delay, Percent }
-import ./samples { SmallSide, Speckled, ample, bytes_for, expect_right, fits, grid_of, time_for }
+import ./samples {
+  SmallSide, Speckled, ample, bytes_for, expect_right, fits, grid_of, perfect, time_for,
+}
 import ./tiles { Tile }
 
-const perfect = Faults { loss: 0, repeats: 0, stalls: 0, delay: 0s }
 const stormy = Faults { loss: 30, repeats: 30, stalls: 30, delay: 40ms }
 const tight = Allowance { memory: 600, time: 600us }
 
-fn town() -> Grid { Speckled { width: 16, height: 13, green: 6, seed: 1 }.grid() }
+fn village() -> Grid { Speckled { width: 16, height: 13, green: 6, seed: 1 }.grid() }
 
 fn traced(grid: Grid, setup: Setup) -> (Outcome, List<(Instant, Decision)>) {
   var trace = List<(Instant, Decision)>()
@@ -56,7 +57,7 @@ fn largest_tiles_that_fit(grid: Grid, tile: Tile, allowance: Allowance) -> List<
 
 // These ranges make small maps split. The test of extremes below goes to the ends of the real ones.
 type Amount = Int where 84 <= it <= 2000
-type FewWorkers = Int where 1 <= it <= 9
+type UpToNineWorkers = Int where 1 <= it <= 9
 type ModerateLoss = Int where 0 <= it <= 60
 data Weather { loss: ModerateLoss, repeats: Percent, stalls: Percent, delay: Delay }
 
@@ -76,7 +77,7 @@ test "on a perfect network, just the tiles over the allowance are quartered" (
 
 test "on any network, the survey ends right, and no tile over the allowance counts" (
   map: Speckled,
-  workers: FewWorkers,
+  workers: UpToNineWorkers,
   memory: Amount,
   micros: Amount,
   weather: Weather,
@@ -98,10 +99,10 @@ test "a slow worker gives up on tiles that the fastest could do" {
   allowance = Allowance { memory: 1 << 20, time: 600us }
   faults = each(perfect, stormy)
   setup = Setup { workers: each(2, 4, 9), allowance, faults, seed: 1, min_tile: each(1, 16) }
-  (_, trace) = traced(town(), setup)
-  expect_setup_kept(town(), setup, trace)
+  (_, trace) = traced(village(), setup)
+  expect_setup_kept(village(), setup, trace)
   expect trace.any(((_, decision)) => {
-    decision is :quartered(tile, :time) and fits(town(), tile, allowance, 0)
+    decision is :quartered(tile, :time) and fits(village(), tile, allowance, 0)
   })
 }
 
@@ -124,17 +125,16 @@ test "the survey outlasts the longest Duration" {
   grid = Speckled { width: 10, height: 9, green: 3, seed: 18 }.grid()
   allowance = Allowance { memory: 651, time: 652us }
   faults = Faults { loss: 0, repeats: 16, stalls: 16, delay: 596213276469361071us }
-  expect_right(
-    grid,
-    run(grid, Setup { workers: 9, allowance, faults, seed: 1 }, (_, _) => {}).findings,
-  )
+  setup = Setup { workers: 9, allowance, faults, seed: 1, min_tile: 1 }
+  expect_right(grid, run(grid, setup, (_, _) => {}).findings)
 }
 
 test "a storm brings late results, and some arrive after the map is covered" {
   var late = 0, after_the_end = 0
   for seed in 0..30 {
-    (outcome, trace) = traced(town(), Setup { workers: 4, allowance: tight, faults: stormy, seed })
-    expect_right(town(), outcome.findings)
+    setup = Setup { workers: 4, allowance: tight, faults: stormy, seed, min_tile: 1 }
+    (outcome, trace) = traced(village(), setup)
+    expect_right(village(), outcome.findings)
     for (at, decision) in trace {
       if decision is :dropped(_, :quarter_counts) {
         late += 1
@@ -149,23 +149,23 @@ test "a storm brings late results, and some arrive after the map is covered" {
 test "the map is covered once the one worker has done its work" {
   outcome = run(
     grid_of("p.p"),
-    Setup { workers: 1, allowance: ample, faults: perfect, seed: 0 },
+    Setup { workers: 1, allowance: ample, faults: perfect, seed: 0, min_tile: 1 },
     (_, _) => {},
   )
   expect outcome.covered_at == instant.start.after(43us) and outcome.traffic == Traffic { sent: 3 }
 }
 
 test "a seed repeats its run, and another seed gives another" {
-  setup = Setup { workers: 4, allowance: tight, faults: stormy, seed: 7 }
-  expect traced(town(), setup) == traced(town(), setup)
-  expect traced(town(), setup).1 != traced(town(), Setup { ..setup, seed: 8 }).1
+  setup = Setup { workers: 4, allowance: tight, faults: stormy, seed: 7, min_tile: 1 }
+  expect traced(village(), setup) == traced(village(), setup)
+  expect traced(village(), setup).1 != traced(village(), Setup { ..setup, seed: 8 }).1
 }
 
-// Whether the town can be surveyed in 16 MB, which is far more than its 208 cells need.
+// Whether the village can be surveyed in 16 MB, which is far more than its 208 cells need.
 fn fits_in_memory(workers: WorkerCount, seed: Int) -> Bool {
-  setup = Setup { workers, allowance: tight, faults: stormy, seed }
+  setup = Setup { workers, allowance: tight, faults: stormy, seed, min_tile: 1 }
   tasks.isolated(limits: tasks.Limits { memory: 16 << 20 }, () => {
-    expect_right(town(), run(town(), setup, (_, _) => {}).findings)
+    expect_right(village(), run(village(), setup, (_, _) => {}).findings)
   }) succeeds
 }
 
@@ -183,7 +183,8 @@ test "a survey's memory doesn't depend on how many workers are idle" (
 // Surveys a lawn that the allowance alone would cut into 256 tiles of 16 by 16.
 fn lawn_tiles(workers: WorkerCount, faults: Faults, seed: Int) -> List<Tile> {
   lawn = grid_of(("p".repeat(256) + "\n").repeat(256))
-  setup = Setup { workers, allowance: Allowance { memory: 768, time: 25ms }, faults, seed }
+  allowance = Allowance { memory: 768, time: 25ms }
+  setup = Setup { workers, allowance, faults, seed, min_tile: 1 }
   run(lawn, setup, (_, _) => {}).findings.tiles
 }
 

@@ -1,11 +1,5 @@
 import unicode
-import ./samples { Patchy, drawn_raster }
-import ./single_machine
-
-fn listing_of(drawing: Str) -> Listing {
-  raster = drawn_raster(drawing)
-  Listing.new(raster.grid, single_machine.measure(raster.grid), raster.header.frame, 0)
-}
+import ./samples { Patchy, listing_of }
 
 expect csv(listing_of("..")) == "space,cells,m2,west,south,east,north,cut\n"
 
