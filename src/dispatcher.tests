@@ -24,14 +24,18 @@ fn outbox_of(act: fn(edit Outbox)) -> Outbox {
   outbox
 }
 
-// Follows up a job until it's given up for lost, and returns how often it was sent again.
-fn Dispatcher.wait_out(edit self, job: Job) -> Int {
+// How often a job was sent again, and what the first follow-up that didn't resend it did.
+data Silence { resends: Int, ending: Outbox }
+
+// Follows up a job until it's given up for lost.
+fn Dispatcher.wait_out(edit self, job: Job) -> Silence {
   var resends = 0
-  while outbox_of(outbox => @on_follow_up(job, edit outbox)).messages == [:assign(job)] {
+  loop {
+    latest = outbox_of(outbox => @on_follow_up(job, edit outbox))
+    if latest.messages != [:assign(job)] { return Silence { resends, ending: latest } }
+    expect latest.decisions.is_empty()
     resends += 1
   }
-
-  resends
 }
 
 test "even a small tile that's given up is quartered, just once, and its quarters take turns" {
@@ -53,8 +57,8 @@ test "even a small tile that's given up is quartered, just once, and its quarter
 
 test "a silent tile is quartered, and its quarters are given twice as long" {
   var dispatcher = started(map, 2, each(1, 7))
-  expect dispatcher.wait_out(first_job) == 2
-  expect dispatcher.wait_out(quarter_job(1, 1, 0)) == 5
+  expect dispatcher.wait_out(first_job).resends == 2
+  expect dispatcher.wait_out(quarter_job(1, 1, 0)).resends == 5
 }
 
 test "when a late parent counts, its quarters are called off" {
@@ -71,20 +75,16 @@ test "a silent single cell goes to the next worker, and the old job's news is ig
   _ = dispatcher.wait_out(old_job)
   expect outbox_of(outbox => dispatcher.on_follow_up(old_job, edit outbox)) == Outbox {}
   expect outbox_of(outbox => dispatcher.on_give_up(old_job, :time, edit outbox)) == Outbox {}
-  expect dispatcher.wait_out(Job { number: 1, worker: 1, tile: cell }) == 5
+  expect dispatcher.wait_out(Job { number: 1, worker: 1, tile: cell }).resends == 5
 }
 
 test "a silent small tile goes whole to the next worker, who is given twice as long" {
   var dispatcher = started(map, 2, each(8, 1_000_000))
-  for _ in 0..2 {
-    _ = outbox_of(outbox => dispatcher.on_follow_up(first_job, edit outbox))
-  }
-
+  silence = dispatcher.wait_out(first_job)
   next = Job { number: 1, worker: 1, tile: map }
-  expect outbox_of(outbox => dispatcher.on_follow_up(first_job, edit outbox)).decisions
-    == [:assigned(next)]
+  expect silence.resends == 2 and silence.ending.decisions == [:assigned(next)]
   expect outbox_of(outbox => dispatcher.on_give_up(first_job, :time, edit outbox)) == Outbox {}
-  expect dispatcher.wait_out(next) == 5
+  expect dispatcher.wait_out(next).resends == 5
 }
 
 test "patience falls again as tiles are counted" {
@@ -94,7 +94,7 @@ test "patience falls again as tiles are counted" {
     _ = outbox_of(outbox => dispatcher.on_counted(tile, edit outbox))
   }
 
-  expect dispatcher.wait_out(quarter_job(4, 0, 3)) == 4
+  expect dispatcher.wait_out(quarter_job(4, 0, 3)).resends == 4
 }
 
 test "a late parent that counts shortens patience once, however many jobs it calls off" {
@@ -158,18 +158,14 @@ fn jobs_in(outbox: Outbox) -> List<Job> {
   outbox.decisions.filter_map(decision => if decision is :assigned(job) { job } else { none })
 }
 
-// Follows up a job for as long as its patience should last. That doubles each time a small tile is
-// silent, so a long wait is checked and then skipped.
-fn Dispatcher.sit_through(edit self, job: Job, patience: F64, edit outbox: Outbox) {
-  longest = 1000.0
-  if patience > longest and edit @running.get(job.tile) is some(watch) and watch.job == job {
-    expect watch.patience == patience
-    watch.waited = patience
-  }
-
-  for _ in 0..(min(patience, longest).ceil().to_int() else panic("it's finite")) {
-    @on_follow_up(job, edit outbox)
-  }
+// Patience doubles each time a small tile is silent, so a long wait is checked and then skipped.
+// Returns how many follow-ups the running job should have left.
+fn Dispatcher.skip_long_wait(edit self, job: Job, given: F64) -> F64 {
+  if given <= 1000.0 { return given.ceil() }
+  edit watch = @running[job.tile]
+  expect watch.job == job and watch.patience == given
+  watch.waited = given
+  1.0
 }
 
 test "whatever the news, patience follows its rule and no worker is idle while a tile waits" (
@@ -186,7 +182,17 @@ test "whatever the news, patience follows its rule and no worker is idle while a
     match step.news {
       :given_up => dispatcher.on_give_up(job, :memory, edit outbox)
       :counted => dispatcher.on_counted(job.tile, edit outbox)
-      :silent => dispatcher.sit_through(job, model.given[job.number], edit outbox)
+      :silent => {
+        follow_ups = if model.is_running(job, jobs) {
+          dispatcher.skip_long_wait(job, model.given[job.number])
+        } else {
+          1.0
+        }
+
+        silence = dispatcher.wait_out(job)
+        expect F64(silence.resends + 1) == follow_ups
+        outbox = silence.ending
+      }
     }
 
     model.hear(step.news, job, jobs)
