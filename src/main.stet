@@ -2,23 +2,19 @@
 import cli
 import file_details
 import io
-import ./allowance { Allowance, Memory, Time }
 import ./audit
 import ./city { City }
-import ./classes { GreenList }
-import ./cluster { WorkerCount }
-import ./frame { LeastArea }
 import ./label_raster
-import ./land { Grid, Side }
+import ./land { Grid }
 import ./listing { Listing }
-import ./network { Delay, Faults, Loss, Percent }
+import ./options { CityOptions, Command, Measure, Misuse }
+import ./outputs { Output }
 import ./picture
 import ./raster { Header }
 import ./report { Tally }
-import ./simulation { Outcome, Setup }
+import ./simulation { Outcome }
 import ./single_machine { Answer }
 import ./space_table
-import ./tiles { MinTile }
 
 // The report says that it matches a single machine's answer. So it's only written once the audit
 // has passed those same findings, against a flood fill of the map that was read.
@@ -34,145 +30,55 @@ claim before report.text(outcome, _, _) {
 // Nothing is saved unless the map and the options have been accepted, the outputs' paths have been
 // checked, and the audit has passed.
 claim before io.save(_, _, _) {
-  Measure.read_map returned _ and Measure.check_outputs returned _ and audit.agrees returned true
-}
-
-// Measures a map's connected green spaces with simulated workers on a faulty network.
-type Command =
-  | measure(Measure)   // survey a map, from FILE or standard input
-  | city(CityOptions)  // print a made-up map to survey
-
-data Measure {
-  file: cli.File?,
-  green: GreenList?,         // a raster's green classes, such as 10,41-43
-  min_area: LeastArea?,      // the least area that a raster lists, which is 0 by default
-  workers: WorkerCount = 8,  // how many workers there are
-  memory: Memory = 9000,     // each worker's memory for one tile
-  time: Time = 25ms,         // each worker's time for one tile
-  min_tile: MinTile = 1,     // don't quarter a tile of up to N by N cells for silence
-  loss: Loss = 10,           // the share of messages that are lost
-  repeats: Percent = 5,      // the share of messages that arrive twice
-  stalls: Percent = 5,       // the share of the time that each route is stalled
-  delay: Delay = 20ms,       // the longest that a message travels
-  seed: Int = 1,             // chooses the network's faults
-  trace: Bool,               // print each decision as it's made
-  picture: cli.File?,        // draw the spaces and the patchwork as an SVG
-  csv: cli.File?,            // save a raster's table of spaces
-  labels: cli.File?,         // save a raster that has each cell's space
-}
-
-data CityOptions {
-  width: Side = 768,   // in cells
-  height: Side = 512,  // in cells
-  seed: Int = 1,       // chooses the city
-  raster: Bool,        // print an Esri ASCII raster, with classes 1 to 5 for p w # . ~
-}
-
-Command is cli.Cli
-CityOptions is cli.Cli
-
-Measure is cli.Cli {
-  file as "FILE",
-  green as "--green LIST",
-  min_area as "--min-area M2",
-  memory as "--memory BYTES",
-  loss as "--loss PERCENT",
-  repeats as "--repeats PERCENT",
-  stalls as "--stalls PERCENT"
-}
-
-fn Measure.setup(self) -> Setup {
-  Setup {
-    workers: @workers,
-    allowance: Allowance { memory: @memory, time: @time },
-    faults: Faults { loss: @loss, repeats: @repeats, stalls: @stalls, delay: @delay },
-    seed: @seed,
-    min_tile: @min_tile,
-  }
+  read_map returned _ and check_outputs returned _ and audit.agrees returned true
 }
 
 const report_path: Path = "/dev/stdout"
 
-// A file to save, and the option that names it.
-type Output { option: LogLine, path: Path }
-
-fn Measure.outputs(self) -> List<Output> {
-  var outputs = List<Output>()
-  if @picture is some(out) {
-    outputs.push(Output { option: "--picture", path: out.path() })
-  }
-
-  if @csv is some(out) { outputs.push(Output { option: "--csv", path: out.path() }) }
-  if @labels is some(out) {
-    outputs.push(Output { option: "--labels", path: out.path() })
-  }
-
-  outputs
-}
-
-// The options don't go with each other, or with the map.
-type Misuse =
-  | names_the_map(option: LogLine)
-  | names_the_report(option: LogLine)
-  | name_one_file(first: LogLine, second: LogLine)
-  | report_in_the_map
-  | no_green_list
-  | raster_only(option: LogLine)
-
-fn Misuse.message(self) -> LogLine {
-  match self {
-    :names_the_map(option) => "{option} names the map"
-    :names_the_report(option) => "{option} names the file that the report goes to"
-    :name_one_file(first, second) => "{first} and {second} name the same file"
-    :report_in_the_map => "the report would be written into the map"
-    :no_green_list => "a raster needs --green, to say which of its classes are green"
-    :raster_only(option) => "{option} is only for a raster, whose first word is ncols"
-  }
-}
-
 const byte_order_mark = "\u{feff}"
 
 // Only a raster has a header.
-fn Measure.read_map(self) -> (Grid, Header?) {
-  contents = io.reader_or_stdin(@file?.path()).read_all()
+fn read_map(options: Measure) -> (Grid, Header?) {
+  contents = io.reader_or_stdin(options.file?.path()).read_all()
   text = contents.strip_prefix(byte_order_mark) else contents[..]
   if raster.is_raster(text) {
     // A dead end is left for its save to report, so that the other files are still saved.
-    @check_outputs(@outputs().filter(output => not is_dead_end(output.path)), contents)
-    parsed = raster.parse(text, @green else fail Misuse.no_green_list)
+    check_outputs(
+      options,
+      options.outputs().filter(output => not is_dead_end(output.path)),
+      contents,
+    )
+    parsed = raster.parse(text, options.green else fail Misuse.no_green_list)
     return (parsed.grid, parsed.header)
   }
 
-  if @green is not none { fail Misuse.raster_only("--green") }
-  if @min_area is not none { fail Misuse.raster_only("--min-area") }
-  if @csv is not none { fail Misuse.raster_only("--csv") }
-  if @labels is not none { fail Misuse.raster_only("--labels") }
-  @check_outputs(@outputs(), contents)
+  options.refuse_raster_options()
+  check_outputs(options, options.outputs(), contents)
   (land.parse(text), none)
 }
 
-fn Measure.check_outputs(self, outputs: [Output], contents: [u8]) {
+fn check_outputs(options: Measure, outputs: [Output], contents: [u8]) {
   for index, output in outputs {
-    if @holds_map(output.path, contents) { fail Misuse.names_the_map(output.option) }
+    if holds_map(options, output.path, contents) { fail Misuse.names_the_map(output.kind.option) }
     for earlier in outputs[..index] {
       if are_one_file(earlier.path, output.path) {
-        fail Misuse.name_one_file(earlier.option, output.option)
+        fail Misuse.name_one_file(earlier.kind.option, output.kind.option)
       }
     }
 
-    if replaces_report(output.path) { fail Misuse.names_the_report(output.option) }
+    if replaces_report(output.path) { fail Misuse.names_the_report(output.kind.option) }
   }
 
   // An empty file has no map to lose.
   if io.stat(report_path) is some(stat) and stat.kind == :file and stat.size > 0 {
-    if @holds_map(report_path, contents) { fail Misuse.report_in_the_map }
+    if holds_map(options, report_path, contents) { fail Misuse.report_in_the_map }
   }
 }
 
 // A map that's piped in has no name to compare, so its file is also known by what it holds. That
 // includes any byte order mark.
-fn Measure.holds_map(self, path: Path, contents: [u8]) -> Bool {
-  if @file is some(map) and io.is_same_file(map.path(), path) { return true }
+fn holds_map(options: Measure, path: Path, contents: [u8]) -> Bool {
+  if options.file is some(map) and io.is_same_file(map.path(), path) { return true }
   stat = io.stat(path) else return false
   stat.kind == :file and stat.size == contents.size and io.read(path) == contents
 }
@@ -220,7 +126,7 @@ fn measure(options: Measure) -> u8 {
   // Silence never quarters a small tile. Every decision is tallied, whether or not it's traced.
   claim before Tally.add(_, made) { not made.shreds(options.min_tile) }
 
-  (grid, header) = options.read_map() catch e {
+  (grid, header) = read_map(options) catch e {
     return match e {
       Misuse(misuse) => cli.report(cli.invalid("map-tiles", misuse.message()))
       raster.ParseError(reason) => io.report(2, "map-tiles: {reason}")

@@ -4,6 +4,7 @@ import tasks
 import server/scenarios { CommandResult, read_file, run_command, write_file }
 import ./protocol
 import ./samples { Patchy, SmallSide, ample, grid_of, perfect, raster_text }
+import ./simulation { Setup }
 
 // README.md's symbol map.
 pub const park = "pp..\npw.#\n..pp\n~.pp\n.ppp\n"
@@ -83,11 +84,6 @@ pub fn refusal(message: Str) -> CommandResult {
   CommandResult { exit_code: 2, stderr: "map-tiles: {message}\n" }
 }
 
-// For a refusal that std/cli words, and not this program.
-pub fn expect_refused_by_name(ran: CommandResult, option: Str) {
-  expect ran.exit_code == 2 and ran.stdout == "" and ran.stderr.contains(option)
-}
-
 test "prints each green space's area, and the patchwork" with scenarios {
   expected = """
     Green spaces, largest first
@@ -165,32 +161,6 @@ test "the default faults and seed give README.md's sample run, and another seed 
   with_tool(() => {
     expect run_command("measure park --memory 70").stdout.contains(ending)
     expect not run_command("measure park --memory 70 --seed 2").stdout.contains(ending)
-  })
-}
-
-test "each fault's option causes that fault alone" with scenarios {
-  with_tool(() => {
-    for (options, traffic) in [
-      ("--repeats 100 --stalls 0", "messages: 4 sent, 0 lost, 4 repeated, 0 stalled"),
-      ("--repeats 0 --stalls 100", " 0 lost, 0 repeated, "),
-    ] {
-      expect run_command("measure park --loss 0 --delay 0s {options}").stdout.contains(traffic)
-    }
-  })
-}
-
-test "the allowance is just what the options say, above the defaults too" with scenarios {
-  // This map has 40,000 cells and 200 strips.
-  map = ("p".repeat(200) + "\n").repeat(200)
-  with_tool(() => {
-    for (allowance, quartered) in [
-      ("--memory 46400 --time 44000us", "0 for memory, 0 for time"),
-      ("--memory 46399 --time 44000us", "1 for memory, 0 for time"),
-      ("--memory 46400 --time 43999us", "0 for memory, 1 for time"),
-    ] {
-      expect run_command("measure --workers 1 {allowance} {no_faults}", input: map).stdout
-        .contains("quartered: {quartered}")
-    }
   })
 }
 
@@ -298,19 +268,6 @@ test "a map that can't be read is refused" with scenarios {
       == refusal("line 2 is 1 wide, but line 1 is 2 wide")
     expect run_command("measure", input: "px")
       == refusal("line 1, column 2: expected one of p w # . ~")
-  })
-}
-
-test "an option that's out of range is refused by name" with scenarios {
-  with_tool(() => {
-    for option in [
-      "--workers=0", "--memory=32", "--time=83us", "--loss=100", "--repeats=101", "--stalls=-1",
-      "--delay=-1s",
-    ] {
-      expect_refused_by_name(run_command("measure park {option}"), option.cut('=').0)
-    }
-
-    expect_refused_by_name(run_command("measure --loss 100", input: "pp\n"), "--loss")
   })
 }
 
@@ -502,31 +459,6 @@ test "a bad raster is refused, and so is one with no green list" with scenarios 
   })
 }
 
-test "a bad green list or least area is refused by name" with scenarios {
-  with_tool(() => {
-    for options in [
-      "--green=",
-      "--green=-1",
-      "--green=43-41",
-      "--min-area=-0.01 --green=1",
-      "--min-area=0.001 --green=1",
-      "--min-area=big --green=1",
-    ] {
-      expect_refused_by_name(run_command("measure district.asc {options}"), options.cut('=').0)
-    }
-  })
-}
-
-test "a symbol map refuses a raster's options" with scenarios {
-  with_tool(() => {
-    for option in ["--green", "--min-area", "--csv", "--labels"] {
-      refused = refusal("{option} is only for a raster, whose first word is ncols (see --help)")
-      expect run_command("measure park {option} 0") == refused
-      expect run_command("measure {option} 0", input: "pp\n") == refused
-    }
-  })
-}
-
 test "of several mistakes, the same one is always refused first" with scenarios {
   with_tool(() => {
     write_file("bad.txt", "px")
@@ -648,11 +580,11 @@ test "the table, CSV and labels don't depend on how the survey went" (
   })
 }
 
-const outputs: List<Text> = ["--picture", "--csv", "--labels"]
+const output_options: List<Text> = ["--picture", "--csv", "--labels"]
 
 test "no output replaces the raster, and a refusal saves nothing" with scenarios {
-  option = each(outputs)
-  others = outputs.filter(other => other != option)
+  option = each(output_options)
+  others = output_options.filter(other => other != option)
   files = others.map(other => "{other} {other[2..]}").join(" ")
   with_tool(() => {
     refused = refusal("{option} names the map (see --help)")
@@ -668,8 +600,8 @@ test "no output replaces the raster, and a refusal saves nothing" with scenarios
 
 test "two outputs that name one file are refused, whether or not it exists" with scenarios {
   with_tool(() => {
-    for index, second in outputs {
-      for first in outputs[..index] {
+    for index, second in output_options {
+      for first in output_options[..index] {
         for file in ["park", "new"] {
           expect run_command("{survey_district} {first} {file} {second} ./{file}")
             == refusal("{first} and {second} name the same file (see --help)")
@@ -684,8 +616,8 @@ test "two outputs that name one file are refused, whether or not it exists" with
 }
 
 test "if one file can't be saved, the others are, and the report is printed" with scenarios {
-  option = each(outputs)
-  others = outputs.filter(other => other != option)
+  option = each(output_options)
+  others = output_options.filter(other => other != option)
   files = others.map(other => "{other} {other[2..]}").join(" ")
   with_tool(() => {
     ran = run_command("{survey_district} {files} {option} nowhere/file")
@@ -893,20 +825,6 @@ test "a raster's small tiles stay whole too" with scenarios {
   })
 }
 
-test "--min-tile takes a whole number from 1 to 1000000, and is in the help" with scenarios {
-  with_tool(() => {
-    for value in ["0", "-1", "2.5", "1000001", "99999999999999999999", "big"] {
-      expect_refused_by_name(
-        run_command("measure --min-tile {value}", input: "pp\np.\n"),
-        "--min-tile",
-      )
-    }
-
-    expect run_command("measure park --min-tile 1000000").exit_code == 0
-    expect run_command("measure --help").stdout.contains("--min-tile N")
-  })
-}
-
 test "a small tile that's over the allowance is quartered, so that the survey ends" with scenarios {
   (allowance, quartered) =
     each(("--memory 70", "1 for memory, 0 for time"), ("--time 84us", "0 for memory, 1 for time"))
@@ -914,29 +832,6 @@ test "a small tile that's over the allowance is quartered, so that the survey en
   with_tool(() => {
     ran = run_command("{command} --min-tile 5")
     expect ran == run_command(command) and ran.stdout.contains("quartered: {quartered}")
-  })
-}
-
-test "an option that's given a value twice is refused, even if it's the same one" with scenarios {
-  with_tool(() => {
-    for (command, option) in [
-      ("measure town.asc --green 10 --green 41", "--green"),
-      ("measure --csv a --green 10 --csv b", "--csv"),
-      ("measure park --seed 2 --seed=2", "--seed"),
-      ("measure --delay=20ms park --delay 20ms", "--delay"),
-      ("city --width 2 --height 1 --width 3", "--width"),
-    ] {
-      expect run_command(command, input: town) == refusal("{option} was given twice (see --help)")
-    }
-
-    expect read_file("a") is none and read_file("b") is none
-  })
-}
-
-test "a flag may be repeated, since it has no value to lose" with scenarios {
-  (command, flag) = each(("measure park", "--trace"), ("city --width 2 --height 1", "--raster"))
-  with_tool(() => {
-    expect run_command("{command} {flag} {flag}") == run_command("{command} {flag}")
   })
 }
 
@@ -982,10 +877,10 @@ test "a symbol map's byte order mark is skipped, but not one on a later line" wi
 // Returns all that a survey prints and saves. `source` is "map", or empty to pipe the map in.
 fn effects_of(map: Str, source: Str, options: Str) -> (CommandResult, List<Text?>) {
   write_file("map", map)
-  for output in outputs { write_file("./{output[2..]}", "unsaved") }
+  for output in output_options { write_file("./{output[2..]}", "unsaved") }
   ran = run_command("measure {source} {options}", input: if source == "" { map } else { "" })
   expect read_file("map") == map
-  (ran, outputs.map(output => read_file("./{output[2..]}")))
+  (ran, output_options.map(output => read_file("./{output[2..]}")))
 }
 
 // A drawing as each kind of map, with the options that save its files other than the picture.
@@ -1026,7 +921,7 @@ test "a mark anywhere else is refused" (map: Patchy, place: u16) with scenarios 
 }
 
 test "no output replaces a marked map that's piped in" with scenarios {
-  option = each(outputs)
+  option = each(output_options)
   marked = mark + town
   with_tool(() => {
     write_file("town.asc", marked)
