@@ -7,6 +7,7 @@ import ./city { City }
 import ./label_raster
 import ./land { Grid }
 import ./listing { Listing }
+import ./map_file { MapFile }
 import ./options { CityOptions, Command, Measure, Misuse }
 import ./outputs { Output }
 import ./picture
@@ -30,36 +31,25 @@ claim before report.text(outcome, _, _) {
 // Nothing is saved unless the map and the options have been accepted, the outputs' paths have been
 // checked, and the audit has passed.
 claim before io.save(_, _, _) {
-  read_map returned _ and check_outputs returned _ and audit.agrees returned true
+  accept_map returned _ and check_outputs returned _ and audit.agrees returned true
 }
 
 const report_path: Path = "/dev/stdout"
 
-const byte_order_mark = "\u{feff}"
-
-// Only a raster has a header.
-fn read_map(options: Measure) -> (Grid, Header?) {
-  contents = io.reader_or_stdin(options.file?.path()).read_all()
-  text = contents.strip_prefix(byte_order_mark) else contents[..]
-  if raster.is_raster(text) {
-    // A dead end is left for its save to report, so that the other files are still saved.
-    check_outputs(
-      options,
-      options.outputs().filter(output => not is_dead_end(output.path)),
-      contents,
-    )
-    parsed = raster.parse(text, options.green else fail Misuse.no_green_list)
-    return (parsed.grid, parsed.header)
-  }
-
-  options.refuse_raster_options()
-  check_outputs(options, options.outputs(), contents)
-  (land.parse(text), none)
+// The order here decides which refusal comes first. The map's text is freed before the survey.
+fn accept_map(options: Measure) -> (Grid, Header?) {
+  map = MapFile.read(options.file?.path())
+  if not map.is_raster { options.refuse_raster_options() }
+  check_outputs(options.outputs(), map)
+  map.parse(options.green)
 }
 
-fn check_outputs(options: Measure, outputs: [Output], contents: [u8]) {
+fn check_outputs(wanted: [Output], map: MapFile) {
+  // A raster's dead end is left for its save to report, so that the other files are still saved.
+  // A symbol map has no other files, so there it fails a check below, with an io.Error.
+  outputs = wanted.filter(output => not (map.is_raster and is_dead_end(output.path)))
   for index, output in outputs {
-    if holds_map(options, output.path, contents) { fail Misuse.names_the_map(output.kind.option) }
+    if map.is_at(output.path) { fail Misuse.names_the_map(output.kind.option) }
     for earlier in outputs[..index] {
       if are_one_file(earlier.path, output.path) {
         fail Misuse.name_one_file(earlier.kind.option, output.kind.option)
@@ -71,16 +61,8 @@ fn check_outputs(options: Measure, outputs: [Output], contents: [u8]) {
 
   // An empty file has no map to lose.
   if io.stat(report_path) is some(stat) and stat.kind == :file and stat.size > 0 {
-    if holds_map(options, report_path, contents) { fail Misuse.report_in_the_map }
+    if map.is_at(report_path) { fail Misuse.report_in_the_map }
   }
-}
-
-// A map that's piped in has no name to compare, so its file is also known by what it holds. That
-// includes any byte order mark.
-fn holds_map(options: Measure, path: Path, contents: [u8]) -> Bool {
-  if options.file is some(map) and io.is_same_file(map.path(), path) { return true }
-  stat = io.stat(path) else return false
-  stat.kind == :file and stat.size == contents.size and io.read(path) == contents
 }
 
 // `is_same_file` knows hard links, and `is_within` knows files that don't exist yet. A path that
@@ -126,7 +108,7 @@ fn measure(options: Measure) -> u8 {
   // Silence never quarters a small tile. Every decision is tallied, whether or not it's traced.
   claim before Tally.add(_, made) { not made.shreds(options.min_tile) }
 
-  (grid, header) = read_map(options) catch e {
+  (grid, header) = accept_map(options) catch e {
     return match e {
       Misuse(misuse) => cli.report(cli.invalid("map-tiles", misuse.message()))
       raster.ParseError(reason) => io.report(2, "map-tiles: {reason}")
