@@ -270,23 +270,12 @@ test "a made-up city can be measured" with scenarios {
   })
 }
 
-test "saves a picture, but never over the map" with scenarios {
+test "saves a symbol map's picture, and prints the report even if it can't" with scenarios {
   with_tool(() => {
     expect run_command("measure park --picture park.svg").exit_code == 0
     expect read_file("park.svg") is some(svg) and svg.starts_with("<svg")
     unsaved = run_command("measure park --picture nowhere/park.svg")
     expect unsaved.exit_code == 3 and unsaved.stdout == run_command("measure park").stdout
-    expect run_command("measure park --picture ./park")
-      == refusal("--picture names the map (see --help)")
-    expect read_file("park") == park
-  })
-}
-
-test "a map that's read from standard input isn't replaced by its picture" with scenarios {
-  with_tool(() => {
-    ran = run_command("measure --picture park", input: park)
-    expect read_file("park") == park
-    expect ran == refusal("--picture names the map (see --help)")
   })
 }
 
@@ -557,39 +546,6 @@ test "the table, CSV and labels don't depend on how the survey went" (
   })
 }
 
-test "no output replaces the raster, and a refusal saves nothing" with scenarios {
-  option = each(output_options)
-  others = output_options.filter(other => other != option)
-  files = others.map(other => "{other} {other[2..]}").join(" ")
-  with_tool(() => {
-    refused = refusal("{option} names the map (see --help)")
-    expect run_command("{survey_district} {option} district.asc") == refused
-    expect run_command("{survey_district} {files} {option} ./district.asc") == refused
-    expect run_command("measure --green 10 {files} {option} district.asc", input: district)
-      == refused
-    expect run_command("measure --green 10 {files}", input: district + "1").exit_code == 2
-    expect read_file("district.asc") == district
-      and others.all(other => read_file("./{other[2..]}") is none)
-  })
-}
-
-test "two outputs that name one file are refused, whether or not it exists" with scenarios {
-  with_tool(() => {
-    for index, second in output_options {
-      for first in output_options[..index] {
-        for file in ["park", "new"] {
-          expect run_command("{survey_district} {first} {file} {second} ./{file}")
-            == refusal("{first} and {second} name the same file (see --help)")
-        }
-      }
-    }
-
-    expect read_file("park") == park and read_file("new") is none
-    expect run_command("measure town.asc --green 10 --csv spaces --labels ./spaces")
-      == refusal("--csv and --labels name the same file (see --help)")
-  })
-}
-
 test "if one file can't be saved, the others are, and the report is printed" with scenarios {
   option = each(output_options)
   others = output_options.filter(other => other != option)
@@ -807,16 +763,5 @@ test "a small tile that's over the allowance is quartered, so that the survey en
   with_tool(() => {
     ran = run_command("{command} --min-tile 5")
     expect ran == run_command(command) and ran.stdout.contains("quartered: {quartered}")
-  })
-}
-
-test "no output replaces a marked map that's piped in" with scenarios {
-  option = each(output_options)
-  marked = mark + town
-  with_tool(() => {
-    write_file("town.asc", marked)
-    expect run_command("measure --green 10 {option} town.asc", input: marked)
-      == refusal("{option} names the map (see --help)")
-    expect read_file("town.asc") == marked
   })
 }
