@@ -1,16 +1,15 @@
 // Writes a raster that says which listed space each cell is in, for a GIS to lay over the map.
 import ./land { Grid }
 import ./listing { Listing }
-import ./raster { Header }
 import ./single_machine { Answer }
 import ./tiles { Cell }
 
 const no_data = -1
 
-pub fn text(header: Header, grid: Grid, answer: Answer, listing: Listing) -> Text {
+pub fn text(grid: Grid, answer: Answer, listing: Listing) -> Text {
   proved require listing.is_true_of(grid, answer)
 
-  var written = "{header.lines}NODATA_value {no_data}\n"
+  var written = "{listing.header.lines}NODATA_value {no_data}\n"
   for row in 0..grid.height {
     for column in 0..grid.width {
       written.add_int(value_at(grid, answer, listing, Cell { row, column }))

@@ -2,8 +2,9 @@
 // cells, so this works from the single machine's answer, which nothing in a survey can affect.
 part proofs/listing
 
-import ./frame { Frame, Hundredths }
+import ./frame { Hundredths }
 import ./land { Grid }
+import ./raster { Header }
 import ./single_machine { Answer }
 import ./spaces { are_neighbors, counts_add }
 import ./tiles { Cell, Tile }
@@ -49,10 +50,11 @@ spec fn may_go_on(grid: Grid, cell: Cell) -> Bool {
     or any other: Cell { are_neighbors(cell, other) and grid.has_no_data(other) }
 }
 
-// `height` is the map's. `spaces` is the listed ones, largest first, and they're numbered from 1.
+// All that's known of a raster and not of a symbol map. `header` and `height` are the raster's.
+// `spaces` is the listed ones, largest first, and they're numbered from 1.
 // `numbers` has a number for each of the answer's spaces, or 0 if that one is too small to list.
 pub type Listing {
-  pub readonly frame: Frame,
+  pub readonly header: Header,
   pub readonly height: Size,
   pub readonly spaces: List<Outline>,
   pub readonly too_small: Size,
@@ -74,7 +76,7 @@ pub spec fn Listing.is_true_of(self, grid: Grid, answer: Answer) -> Bool {
     }
 }
 
-pub fn Listing.new(grid: Grid, answer: Answer, frame: Frame, least_area: Hundredths) -> Listing {
+pub fn Listing.new(grid: Grid, answer: Answer, header: Header, least_area: Hundredths) -> Listing {
   claim result.is_true_of(grid, answer)
 
   outlines = outlines_of(grid, answer)
@@ -85,7 +87,7 @@ pub fn Listing.new(grid: Grid, answer: Answer, frame: Frame, least_area: Hundred
     invariant every later in at..order.size { numbers[order[later]] == 0 }
 
     outline = outlines[label]
-    if frame.area(outline.cells) < least_area {
+    if header.frame.area(outline.cells) < least_area {
       too_small_cells += outline.cells
     } else {
       spaces.push(outline)
@@ -94,7 +96,7 @@ pub fn Listing.new(grid: Grid, answer: Answer, frame: Frame, least_area: Hundred
   }
 
   Listing {
-    frame,
+    header,
     height: grid.height,
     too_small: outlines.size - spaces.size,
     too_small_cells,

@@ -74,8 +74,7 @@ fn measure(options: Measure) -> u8 {
   })
 
   answer = single_machine.measure(grid)
-  listing =
-    header.map(it => Listing.new(grid, answer, it.frame, options.min_area?.hundredths else 0))
+  listing = header.map(it => Listing.new(grid, answer, it, options.min_area?.hundredths else 0))
   text = audited_report(grid, answer, outcome, tally, listing)
 
   var exit_code: u8 = 0
@@ -84,10 +83,10 @@ fn measure(options: Measure) -> u8 {
     save(out.path(), svg.text(), edit exit_code)
   }
 
-  if header is some(heading) and listing is some(listed) {
+  if listing is some(listed) {
     if options.csv is some(out) { save(out.path(), space_table.csv(listed), edit exit_code) }
     if options.labels is some(out) {
-      save(out.path(), label_raster.text(heading, grid, answer, listed), edit exit_code)
+      save(out.path(), label_raster.text(grid, answer, listed), edit exit_code)
     }
   }
 

@@ -65,7 +65,7 @@ test "only a raster's listed spaces are green, and only its no-data cells are bl
   raster = drawn_raster(map.drawing())
   grid = raster.grid
   answer = single_machine.measure(grid)
-  colors = colors_drawn(grid, Listing.new(grid, answer, raster.header.frame, least_cells * 10_000))
+  colors = colors_drawn(grid, Listing.new(grid, answer, raster.header, least_cells * 10_000))
   for cell in cells_of(grid.whole()) {
     is_listed =
       answer.label_at(grid, cell) is some(label) and answer.spaces[label].area >= least_cells

@@ -60,7 +60,7 @@ pub fn drawn_raster(drawing: Str) -> Raster { raster_of(raster_text(drawing), "1
 // Each cell is 100 square meters.
 pub fn listing_of(drawing: Str, least_area: Hundredths = 0) -> Listing {
   raster = drawn_raster(drawing)
-  Listing.new(raster.grid, single_machine.measure(raster.grid), raster.header.frame, least_area)
+  Listing.new(raster.grid, single_machine.measure(raster.grid), raster.header, least_area)
 }
 
 // A speckled map in which some of the cells that aren't green have no data.

@@ -5,7 +5,7 @@ import ./listing { Listing }
 const heading = "space,cells,m2,west,south,east,north,cut"
 
 pub fn csv(listing: Listing) -> Text {
-  frame = listing.frame
+  frame = listing.header.frame
   var text = "{heading}\n"
   for index, space in listing.spaces {
     bounds = space.bounds
