@@ -1,20 +1,16 @@
-// The command that drives the simulation. Only this module prints or saves.
+// The command that drives the simulation. Only this module prints.
 import cli
 import io
 import ./audit
 import ./city { City }
-import ./label_raster
 import ./land { Grid }
-import ./listing { Listing }
 import ./map_file { MapFile }
 import ./options { CityOptions, Command, Measure, Misuse }
-import ./picture
 import ./protection
 import ./raster { Header }
 import ./report { Tally }
-import ./simulation { Outcome }
-import ./single_machine { Answer }
-import ./space_table
+import ./single_machine
+import ./survey { Survey }
 
 // The report says that it matches a single machine's answer. So it's only written once the audit
 // has passed those same findings, against a flood fill of the map that was read.
@@ -67,49 +63,18 @@ fn measure(options: Measure) -> u8 {
     }
   }
 
-  var tally = Tally {}
-  outcome = simulation.run(grid, options.setup(), (at, decision) => {
-    tally.add(decision)
+  survey = Survey.run(grid, header, options, (at, decision) => {
     if options.trace { Console.print(report.trace_line(at, decision)) }
   })
 
-  answer = single_machine.measure(grid)
-  listing = header.map(it => Listing.new(grid, answer, it, options.min_area?.hundredths else 0))
-  text = audited_report(grid, answer, outcome, tally, listing)
-
+  // A file that can't be saved doesn't cost the others, or the report.
   var exit_code: u8 = 0
-  if options.picture is some(out) {
-    svg = picture.draw(grid, answer, outcome.findings.tiles, listing)
-    save(out.path(), svg.text(), edit exit_code)
+  for output in options.outputs() {
+    output.save(survey) catch e { exit_code = io.report(3, "map-tiles: {e}") }
   }
 
-  if listing is some(listed) {
-    if options.csv is some(out) { save(out.path(), space_table.csv(listed), edit exit_code) }
-    if options.labels is some(out) {
-      save(out.path(), label_raster.text(grid, answer, listed), edit exit_code)
-    }
-  }
-
-  Console.print(text)
+  Console.print(survey.report)
   exit_code
-}
-
-fn save(path: Path, contents: Str, edit exit_code: u8) {
-  io.save(path, contents) catch e { exit_code = io.report(3, "map-tiles: {e}") }
-}
-
-fn audited_report(
-  grid: Grid,
-  answer: Answer,
-  outcome: Outcome,
-  tally: Tally,
-  listing: Listing?,
-) -> Text {
-  if not audit.agrees(grid, outcome.findings.stitched, answer) {
-    panic("the collector's green spaces differ from a single machine's")
-  }
-
-  report.text(outcome, tally, listing)
 }
 
 fn print_city(options: CityOptions) -> u8 {
