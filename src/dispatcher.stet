@@ -2,21 +2,19 @@
 // nothing, except a small one that it just hasn't heard about. It may act on stale news, which
 // wastes work but can't spoil the collector's answer.
 import ./allowance { Excess }
+import ./backoff { Patience, least_patience }
 import ./protocol { Cause, Job, Outbox }
 import ./rota { Rota }
 import ./tile_set { TileSet }
 import ./tiles { Cell, MinTile, Tile }
 
-// How many intervals a job gets on a healthy network before it's given up for lost.
-const least_patience = 3.0
-
 // A tile that's called off stays in `waiting`, and is passed over when its turn comes.
 pub type Dispatcher {
-  interval: Duration,              // between follow-ups of a job
-  pub readonly min_tile: MinTile,  // a tile with no side longer than this is small
-  patience: F64 = least_patience,  // how many intervals a job that starts now will be given
-  in_hand: TileSet,                // the tiles that are waiting for a worker, or have one
-  waiting: List<Tile>,             // the last is assigned first, which keeps the list short
+  interval: Duration,                   // between follow-ups of a job
+  pub readonly min_tile: MinTile,       // a tile with no side longer than this is small
+  patience: Patience = least_patience,  // what a job that starts now will be given
+  in_hand: TileSet,                     // the tiles that are waiting for a worker, or have one
+  waiting: List<Tile>,                  // the last is assigned first, which keeps the list short
   running: Map<Tile, Watch> = Map(),
   idle: Rota,
   next_number: Size = 0,
@@ -28,7 +26,7 @@ pub type Dispatcher {
   claim not (@idle.is_empty() and @running.is_empty())
   claim every method { @min_tile == old @min_tile }
 
-type Watch { job: Job, patience: F64, waited: F64 = 0.0 }
+type Watch { job: Job, patience: Patience, waited: F64 = 0.0 }
 
 pub spec fn Dispatcher.runs(self, job: Job) -> Bool { @running.get(job.tile)?.job == job }
 
@@ -153,8 +151,7 @@ pub fn Dispatcher.on_follow_up(edit self, job: Job, edit outbox: Outbox) {
   watch.waited += 1.0
   if watch.waited < watch.patience { return @send(job, edit outbox) }
 
-  // Without backing off, a bad network would shred the whole map into single cells.
-  @patience = max(@patience, watch.patience * 2.0)
+  @patience = backoff.after_silence(@patience, watch.patience)
   @reassign(job, :silence, edit outbox)
 }
 
@@ -169,7 +166,10 @@ pub fn Dispatcher.on_counted(edit self, counted: Tile, edit outbox: Outbox) {
   claim outbox.spares_small_tiles(old outbox, @min_tile)
 
   settled = @in_hand.inside(counted)
-  if not settled.is_empty() { @patience = shortened(@patience, @running.size) }
+  if not settled.is_empty() {
+    @patience = backoff.after_tile_counts(@patience, @running.size)
+  }
+
   for at, tile in settled {
     invariant every other: Tile {
       @has(other) == ((old self).has(other) and not settled[..at].has(other))
@@ -179,13 +179,6 @@ pub fn Dispatcher.on_counted(edit self, counted: Tile, edit outbox: Outbox) {
   }
 
   @assign_waiting(edit outbox)
-}
-
-// Patience falls far more slowly than it rises, so that few jobs run out of it. When a stall ends,
-// every running job may count at once, so the more there are, the less each one takes off.
-fn shortened(patience: F64, running: Size) -> F64 {
-  parts = F64(max(2 * running, 16))
-  max(patience * (parts - 1.0) / parts, least_patience)
 }
 
 // Hands out a job's tile again, whole or in quarters. Even a small tile is quartered if its worker
