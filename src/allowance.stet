@@ -15,7 +15,11 @@ pub type Memory = Int where it >= 33, "must be at least 33 bytes, which one cell
 pub type Time = Duration where it >= 84us, "must be at least 84us, which one cell may need"
 pub data Allowance { memory: Memory, time: Time }
 
-pub type Excess = memory | time
+// The part of its allowance that a tile is over.
+pub table Excess | text: Str {
+  memory         | "it needs too much memory"
+  time           | "it takes too long"
+}
 
 // An amount of labeling. Its prices are README.md's, written out again so that claims check the
 // constants above.

@@ -124,12 +124,7 @@ pub fn Dispatcher.on_give_up(edit self, job: Job, excess: Excess, edit outbox: O
   claim outbox.spares_small_tiles(old outbox, @min_tile)
 
   if @running.get(job.tile)?.job != job { return }
-  cause: Cause = match excess {
-    :memory => :memory
-    :time => :time
-  }
-
-  @reassign(job, cause, edit outbox)
+  @reassign(job, :gave_up(excess), edit outbox)
 }
 
 pub fn Dispatcher.on_follow_up(edit self, job: Job, edit outbox: Outbox) {

@@ -39,10 +39,13 @@ fn Dispatcher.wait_out(edit self, job: Job) -> Silence {
 }
 
 test "even a small tile that's given up is quartered, just once, and its quarters take turns" {
-  (excess, cause) = each((Excess.memory, Cause.memory), (Excess.time, Cause.time))
+  excess = each(Excess.all)
   var dispatcher = started(map, 2, each(1, 8))
-  expect outbox_of(outbox => dispatcher.on_give_up(first_job, excess, edit outbox)).decisions
-    == [:quartered(map, cause), :assigned(quarter_job(1, 1, 0)), :assigned(quarter_job(2, 0, 1))]
+  expect outbox_of(outbox => dispatcher.on_give_up(first_job, excess, edit outbox)).decisions == [
+    :quartered(map, :gave_up(excess)),
+    :assigned(quarter_job(1, 1, 0)),
+    :assigned(quarter_job(2, 0, 1)),
+  ]
   expect outbox_of(outbox => dispatcher.on_give_up(first_job, excess, edit outbox)) == Outbox {}
   expect outbox_of(outbox => dispatcher.on_follow_up(first_job, edit outbox)) == Outbox {}
 

@@ -44,10 +44,14 @@ pub spec fn Decision.shreds(self, min_tile: Int) -> Bool {
     and max(tile.right - tile.left, tile.bottom - tile.top) <= min_tile
 }
 
-pub table Cause | text: Str {
-  memory        | "it needs too much memory"
-  time          | "it takes too long"
-  silence       | "no answer came"
+// Why a job came to nothing.
+pub type Cause = gave_up(Excess) | silence
+
+pub fn Cause.text(self) -> Str {
+  match self {
+    :gave_up(excess) => excess.text
+    :silence => "no answer came"
+  }
 }
 
 pub table Overlap | text: Str {

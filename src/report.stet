@@ -21,7 +21,7 @@ pub fn Tally.add(edit self, decision: Decision) {
 pub fn trace_line(at: Instant, decision: Decision) -> Text {
   match decision {
     :assigned(job) => "{at} dispatcher assigns {job.tile} to worker {job.worker + 1}"
-    :quartered(tile, cause) => "{at} dispatcher quarters {tile}: {cause.text}"
+    :quartered(tile, cause) => "{at} dispatcher quarters {tile}: {cause.text()}"
     :accepted(tile) => "{at} collector accepts {tile}"
     :dropped(tile, overlap) => "{at} collector drops {tile}: {overlap.text}"
   }
@@ -82,7 +82,7 @@ fn summary(totals: Str, outcome: Outcome, tally: Tally) -> Text {
     Summary
     {totals}
     tiles accepted: {tiles.size}, the last at {outcome.covered_at}
-    tiles quartered: {count(tally.quartered, :memory)} for memory, {count(tally.quartered, :time)} for time, {count(tally.quartered, :silence)} for silence
+    tiles quartered: {count(tally.quartered, :gave_up(:memory))} for memory, {count(tally.quartered, :gave_up(:time))} for time, {count(tally.quartered, :silence)} for silence
     results dropped: {count(tally.dropped, :quarter_counts)} late, {count(tally.dropped, :parent_counts)} inside a larger tile, {count(tally.dropped, :repeat)} repeated
     messages: {traffic.sent} sent, {traffic.lost} lost, {traffic.repeated} repeated, {traffic.stalled} stalled
     areas and connections match a single machine's

@@ -153,8 +153,9 @@ test "the summary's totals are those of the trace" with scenarios {
       "measure --trace --memory 900 --time 1ms --loss 30 --stalls 30 --repeats 30",
       input: map,
     ).stdout
-    [memory, time, silence] =
-      protocol.Cause.all.map(cause => printed.count(cause.text)) else panic("three causes")
+    memory = printed.count("it needs too much memory")
+    time = printed.count("it takes too long")
+    silence = printed.count("no answer came")
     [repeated, inside, late] = protocol.Overlap.all.map(
       overlap => printed.count(": {overlap.text}")
     ) else panic("three overlaps")

@@ -39,8 +39,8 @@ fn expect_setup_kept(grid: Grid, setup: Setup, trace: [(Instant, Decision)]) {
   for (_, decision) in trace {
     match decision {
       :accepted(tile) => expect was_affordable(grid, tile, setup, trace)
-      :quartered(tile, :memory) => expect bytes_for(grid, tile) > setup.allowance.memory
-      :quartered(tile, :time) => {
+      :quartered(tile, :gave_up(:memory)) => expect bytes_for(grid, tile) > setup.allowance.memory
+      :quartered(tile, :gave_up(:time)) => {
         worker = workers_of(tile, setup, trace).last() else panic("the tile was assigned")
         expect time_for(grid, tile, worker) > setup.allowance.time
       }
@@ -102,7 +102,7 @@ test "a slow worker gives up on tiles that the fastest could do" {
   (_, trace) = traced(village(), setup)
   expect_setup_kept(village(), setup, trace)
   expect trace.any(((_, decision)) => {
-    decision is :quartered(tile, :time) and fits(village(), tile, allowance, 0)
+    decision is :quartered(tile, :gave_up(:time)) and fits(village(), tile, allowance, 0)
   })
 }
 
