@@ -57,6 +57,27 @@ pub spec fn only_assigns(before: Outbox, after: Outbox) -> Bool {
     and every message in after.messages { before.messages.has(message) or message is :assign(_) }
 }
 
+// What holds after any news. Each new job is sent, nothing else is, no tile is left waiting while
+// no job runs, and no small tile is quartered for silence.
+pub spec fn Dispatcher.keeps_work_going(
+  self,
+  before: Dispatcher,
+  outbox_before: Outbox,
+  outbox: Outbox,
+) -> Bool {
+  @has_sent_new_jobs(before, outbox)
+    and only_assigns(outbox_before, outbox)
+    and (@is_working() or not before.is_working())
+    and outbox.spares_small_tiles(outbox_before, @min_tile)
+}
+
+// What also holds, unless the news is that a tile counts.
+pub spec fn Dispatcher.keeps_every_cell(self, before: Dispatcher) -> Bool {
+  every cell: Cell {
+    if before.has_cell(cell) { @has_cell(cell) }
+  }
+}
+
 // The tile's quarters have taken its place, and no other tile has come or gone.
 pub spec fn Dispatcher.has_quartered(self, before: Dispatcher, whole: Tile) -> Bool {
   every tile: Tile {
@@ -115,13 +136,7 @@ pub fn Dispatcher.on_give_up(edit self, job: Job, excess: Excess, edit outbox: O
     identical(self, old self)
   }
 
-  claim every cell: Cell {
-    if (old self).has_cell(cell) { @has_cell(cell) }
-  }
-
-  claim @has_sent_new_jobs(old self, outbox) and only_assigns(old outbox, outbox)
-  claim if (old self).is_working() { @is_working() }
-  claim outbox.spares_small_tiles(old outbox, @min_tile)
+  claim @keeps_every_cell(old self) and @keeps_work_going(old self, old outbox, outbox)
 
   if @running.get(job.tile)?.job != job { return }
   @reassign(job, :gave_up(excess), edit outbox)
@@ -130,16 +145,10 @@ pub fn Dispatcher.on_give_up(edit self, job: Job, excess: Excess, edit outbox: O
 pub fn Dispatcher.on_follow_up(edit self, job: Job, edit outbox: Outbox) {
   // A small tile stays whole, however long the silence.
   claim if job.tile.is_small(@min_tile) { @has_same_tiles(old self) }
-  claim outbox.spares_small_tiles(old outbox, @min_tile)
 
   // A job that goes on is sent again, and followed up again.
   claim if @runs(job) { is_sent(job, outbox) }
-  claim every cell: Cell {
-    if (old self).has_cell(cell) { @has_cell(cell) }
-  }
-
-  claim @has_sent_new_jobs(old self, outbox) and only_assigns(old outbox, outbox)
-  claim if (old self).is_working() { @is_working() }
+  claim @keeps_every_cell(old self) and @keeps_work_going(old self, old outbox, outbox)
 
   edit watch = @running.get(job.tile) else return
   if watch.job != job { return }
@@ -156,9 +165,7 @@ pub fn Dispatcher.on_counted(edit self, counted: Tile, edit outbox: Outbox) {
     @has(tile) == ((old self).has(tile) and not counted.encloses(tile))
   }
 
-  claim @has_sent_new_jobs(old self, outbox) and only_assigns(old outbox, outbox)
-  claim if (old self).is_working() { @is_working() }
-  claim outbox.spares_small_tiles(old outbox, @min_tile)
+  claim @keeps_work_going(old self, old outbox, outbox)
 
   settled = @in_hand.inside(counted)
   if not settled.is_empty() {
@@ -187,19 +194,17 @@ fn Dispatcher.reassign(edit self, job: Job, cause: Cause, edit outbox: Outbox) {
     @has_quartered(old self, job.tile)
   }
 
-  claim outbox.spares_small_tiles(old outbox, @min_tile)
   claim if @runs(job) { is_sent(job, outbox) }
-  claim every cell: Cell {
-    if (old self).has_cell(cell) { @has_cell(cell) }
-  }
-
-  claim @has_sent_new_jobs(old self, outbox) and only_assigns(old outbox, outbox)
-  claim if (old self).is_working() { @is_working() }
+  claim @keeps_every_cell(old self) and @keeps_work_going(old self, old outbox, outbox)
 
   @release(job.tile)
   stays_whole = cause == :silence and job.tile.is_small(@min_tile)
   parts: List<Tile> = if stays_whole { [job.tile] } else { job.tile.quarters() }
-  if parts.size > 1 { outbox.record(:quartered(job.tile, cause)) }
+
+  // This differs from `not stays_whole` for a single cell that's given up, which is its own only
+  // quarter. No worker gives up on one, but the dispatcher doesn't rely on that.
+  is_split = parts.size > 1
+  if is_split { outbox.record(:quartered(job.tile, cause)) }
   for at, part in parts {
     invariant every tile: Tile {
       @has(tile) == (parts[..at].has(tile) or ((old self).has(tile) and tile != job.tile))
@@ -220,8 +225,7 @@ fn Dispatcher.release(edit self, tile: Tile) {
 
 fn Dispatcher.assign_waiting(edit self, edit outbox: Outbox) {
   claim @has_same_tiles(old self)
-  claim @has_sent_new_jobs(old self, outbox) and only_assigns(old outbox, outbox)
-  claim outbox.spares_small_tiles(old outbox, @min_tile)
+  claim @keeps_work_going(old self, old outbox, outbox)
   claim @is_working()
 
   while not @idle.is_empty() and @waiting.pop() is some(tile) {
