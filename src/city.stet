@@ -6,8 +6,15 @@ import ./land { Side, Use }
 
 const block_size = 24
 
-// Classes count from 1.
-const symbols_by_class = "pw#.~"
+// A city's classes, as a raster.
+table class_of(use: Use) -> Int? {
+  :park                                    => 1
+  :woods                                   => 2
+  :building                                => 3
+  :street                                  => 4
+  :water                                   => 5
+  :green_class or :other_class or :no_data => none
+}
 
 // `offset` moves this city to its own part of the noise.
 pub type City { width: Side, height: Side, seed: Int, offset: F32 }
@@ -32,12 +39,12 @@ pub fn City.raster_header(self) -> Text {
   "ncols {@width}\nnrows {@height}\nxllcorner 0\nyllcorner 0\ncellsize 10"
 }
 
-// The same row as `line`, with a class for each symbol.
+// The same row as `line`, with a class for each cell.
 pub fn City.raster_line(self, row: Size) -> Text {
   var line = ""
-  for symbol in @line(row).bytes {
+  for use in @uses(row) {
     if not line.is_empty() { line.push(' ') }
-    line.add_int(1 + (symbols_by_class.bytes.find(symbol) else panic("each symbol has a class")))
+    line.add_int(class_of(use) else panic("a city's uses have classes"))
   }
 
   line
