@@ -65,13 +65,12 @@ fn Words.error(self, problem: Problem) -> ParseError {
   :bad_line(1 + @text[..@at].count(byte => byte == '\n'), problem)
 }
 
-// One line of the header. `text` is all of it, without its ending.
-type Line { text: Str, number: Str, is_center: Bool }
+// What one line of the header says.
+type Line { number: Str, is_center: Bool }
 
 // Reads the next line that isn't blank, which has to be this field's.
 fn Words.line(edit self, field: Field) -> Line {
   name = @next()
-  start = if @text[..@at].find_last('\n') is some(ending) { ending + 1 } else { 0 }
   end = @at + @text[@at..].find_or_end('\n')
   var rest = Words { text: @text[@at..end] }
   number = rest.next()
@@ -82,32 +81,34 @@ fn Words.line(edit self, field: Field) -> Line {
   }
 
   @at = end
-  text = @text[start..end].utf8() else fail @error(:missing(field))
-  Line {
-    text: text.trim_suffix("\r"),
-    number: number.utf8() else panic("it's a whole word of that text"),
-    is_center,
-  }
+  Line { number: number.utf8() else fail @error(:missing(field)), is_center }
 }
 
-fn Words.side(edit self, field: Field, edit lines: Text) -> Side {
+// The header's lines that have been read, each ending with LF, and without the blank ones.
+fn Words.lines_so_far(self) -> Text {
+  var lines = ""
+  for line in (@text[..@at].utf8() else panic("they hold just names and numbers")).split('\n') {
+    if line.skip(0, white_space) < line.size { lines.add("{line.trim_suffix("\r")}\n") }
+  }
+
+  lines
+}
+
+fn Words.side(edit self, field: Field) -> Side {
   line = @line(field)
-  lines.add("{line.text}\n")
   count = line.number.parse_digits(10) else fail @error(:bad_side)
   Side.of(count) else fail @error(:bad_side)
 }
 
-fn Words.origin(edit self, field: Field, edit lines: Text) -> Origin {
+fn Words.origin(edit self, field: Field) -> Origin {
   line = @line(field)
-  lines.add("{line.text}\n")
   Origin.read(line.number, if line.is_center { :center } else { :corner }) catch e {
     fail @error(:bad_length(e))
   }
 }
 
-fn Words.cell_size(edit self, edit lines: Text) -> CellSize {
+fn Words.cell_size(edit self) -> CellSize {
   line = @line(:cell_size)
-  lines.add("{line.text}\n")
   CellSize.read(line.number) catch e { fail @error(:bad_length(e)) }
 }
 
@@ -120,12 +121,13 @@ fn Words.no_data(edit self) -> Int? {
 pub fn is_raster(text: [u8]) -> Bool { Words { text }.next_is(:columns) }
 
 pub fn parse(text: [u8], green: GreenList) -> Raster {
-  var words = Words { text }, lines = ""
-  width = words.side(:columns, edit lines)
-  height = words.side(:rows, edit lines)
-  x = words.origin(:x, edit lines)
-  y = words.origin(:y, edit lines)
-  size = words.cell_size(edit lines)
+  var words = Words { text }
+  width = words.side(:columns)
+  height = words.side(:rows)
+  x = words.origin(:x)
+  y = words.origin(:y)
+  size = words.cell_size()
+  lines = words.lines_so_far()
   no_data = words.no_data()
 
   var cells = List<Use>()

@@ -38,6 +38,11 @@ test "the header's lines are kept as written, and each axis has its own anchor" 
   expect raster.header.frame.easting(0) == 9900 and raster.header.frame.northing(0) == -500
 }
 
+test "a header's line is blank whatever white space it holds" {
+  spaced = header.replace("\n", "\n \t\u{b}\u{c}\r\r\n")
+  expect raster_of(spaced + "1 1 1 1", "1").header.lines == header
+}
+
 // Changes one part of a good raster.
 fn refusal_with(good: Str, bad: Str) -> Text {
   refusal("{header}NODATA_value -9\n3 4\n5 6\n".replace(good, bad))
