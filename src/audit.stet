@@ -19,10 +19,10 @@ fn has_same_connections(grid: Grid, stitched: Stitched, answer: Answer) -> Bool 
   var unexplained = answer.spaces.map(space => space.area), seen = Set<Cell>()
   for member in stitched.memberships {
     first = member.piece.first
-    label = answer.label_at(grid, first) else return false
-    if answer.spaces[label].first != member.space or seen.has(first) { return false }
+    position = answer.position_at(grid, first) else return false
+    if answer.spaces[position].first != member.space or seen.has(first) { return false }
     seen.add(first)
-    unexplained[label] -= member.piece.area
+    unexplained[position] -= member.piece.area
   }
 
   unexplained.all(area => area == 0)

@@ -1,4 +1,4 @@
-// Writes a raster that says which listed space each cell is in, for a GIS to lay over the map.
+// Writes a raster that has the number of each cell's listed space, for a GIS to lay over the map.
 import ./land { Grid }
 import ./listing { Listing }
 import ./single_machine { Answer }
@@ -24,12 +24,12 @@ fn value_at(grid: Grid, answer: Answer, listing: Listing, cell: Cell) -> Int {
   proved require listing.is_true_of(grid, answer)
 
   // A listed number goes in all of its own space's cells, and in no others.
-  claim every label in 0..answer.spaces.size {
-    if listing.number_of(label) > 0 {
-      (result == listing.number_of(label)) == answer.has_label(grid, cell, label)
+  claim every position in 0..answer.spaces.size {
+    if listing.number_of(position) > 0 {
+      (result == listing.number_of(position)) == answer.has_position(grid, cell, position)
     }
   }
 
-  if answer.label_at(grid, cell) is some(label) { return listing.number_of(label) }
+  if answer.position_at(grid, cell) is some(position) { return listing.number_of(position) }
   if grid.at(cell) == :no_data { no_data } else { 0 }
 }

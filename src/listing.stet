@@ -1,5 +1,8 @@
 // Numbers a raster's green spaces, and finds where each one lies. The collector doesn't know single
 // cells, so this works from the single machine's answer, which nothing in a survey can affect.
+//
+// A space's position is its index in that answer, which is in reading order. Its number is its rank
+// in the table, which is what --labels saves.
 part proofs/listing
 
 import ./frame { Hundredths }
@@ -12,33 +15,33 @@ import ./tiles { Cell, Tile }
 // `bounds` is the smallest rectangle that holds the space. If it's cut, the real one may be larger.
 pub data Outline { cells: Size, bounds: Tile, is_cut: Bool }
 
-// Whether this is the outline of the cells that have this label, among those before `end`.
-pub spec fn Outline.describes(self, grid: Grid, answer: Answer, label: Int, end: Cell) -> Bool {
+// Whether this outlines the answer's space at this position, as far as the cells before `end` go.
+pub spec fn Outline.describes(self, grid: Grid, answer: Answer, position: Int, end: Cell) -> Bool {
   opaque
 
-  @cells == grid.all_cells().count(cell => is_in(grid, answer, label, end, cell))
+  @cells == grid.all_cells().count(cell => is_in(grid, answer, position, end, cell))
     and (every cell: Cell {
-      if is_in(grid, answer, label, end, cell) { @bounds.holds(cell) }
+      if is_in(grid, answer, position, end, cell) { @bounds.holds(cell) }
     })
     and (any cell: Cell {
-      is_in(grid, answer, label, end, cell) and cell.row == @bounds.top
+      is_in(grid, answer, position, end, cell) and cell.row == @bounds.top
     })
     and (any cell: Cell {
-      is_in(grid, answer, label, end, cell) and cell.column == @bounds.left
+      is_in(grid, answer, position, end, cell) and cell.column == @bounds.left
     })
     and (any cell: Cell {
-      is_in(grid, answer, label, end, cell) and cell.row + 1 == @bounds.bottom
+      is_in(grid, answer, position, end, cell) and cell.row + 1 == @bounds.bottom
     })
     and (any cell: Cell {
-      is_in(grid, answer, label, end, cell) and cell.column + 1 == @bounds.right
+      is_in(grid, answer, position, end, cell) and cell.column + 1 == @bounds.right
     })
     and @is_cut == any cell: Cell {
-      is_in(grid, answer, label, end, cell) and may_go_on(grid, cell)
+      is_in(grid, answer, position, end, cell) and may_go_on(grid, cell)
     }
 }
 
-spec fn is_in(grid: Grid, answer: Answer, label: Int, end: Cell, cell: Cell) -> Bool {
-  answer.has_label(grid, cell, label) and cell < end
+spec fn is_in(grid: Grid, answer: Answer, position: Int, end: Cell, cell: Cell) -> Bool {
+  answer.has_position(grid, cell, position) and cell < end
 }
 
 spec fn past_last(grid: Grid) -> Cell { Cell { row: grid.height, column: 0 } }
@@ -67,11 +70,11 @@ pub type Listing {
 pub spec fn Listing.is_true_of(self, grid: Grid, answer: Answer) -> Bool {
   @numbers.size == answer.spaces.size
     and (every index in 0..@spaces.size { @numbers.has(index + 1) })
-    and every label, number in @numbers {
+    and every position, number in @numbers {
       if number > 0 {
         number <= @spaces.size
-          and @spaces[number - 1].describes(grid, answer, label, past_last(grid))
-          and every other in 0..@numbers.size { other == label or @numbers[other] != number }
+          and @spaces[number - 1].describes(grid, answer, position, past_last(grid))
+          and every other in 0..@numbers.size { other == position or @numbers[other] != number }
       }
     }
 }
@@ -80,18 +83,20 @@ pub fn Listing.new(grid: Grid, answer: Answer, header: Header, least_area: Hundr
   claim result.is_true_of(grid, answer)
 
   outlines = outlines_of(grid, answer)
-  order = List.filled_by(outlines.size, label => label).sorted_by(label => -outlines[label].cells)
+  order = List
+    .filled_by(outlines.size, position => position)
+    .sorted_by(position => -outlines[position].cells)
 
   var spaces = List<Outline>(), numbers = List<Size>.filled(outlines.size, 0), too_small_cells = 0
-  for at, label in order {
+  for at, position in order {
     invariant every later in at..order.size { numbers[order[later]] == 0 }
 
-    outline = outlines[label]
+    outline = outlines[position]
     if header.frame.area(outline.cells) < least_area {
       too_small_cells += outline.cells
     } else {
       spaces.push(outline)
-      numbers[label] = spaces.size
+      numbers[position] = spaces.size
     }
   }
 
@@ -106,13 +111,15 @@ pub fn Listing.new(grid: Grid, answer: Answer, header: Header, least_area: Hundr
   }
 }
 
-// The number of the listed space that has this label in the answer, or else 0.
-pub fn Listing.number_of(self, label: Size) -> Size { @numbers[label] }
+// The number of the answer's space at this position, or 0 if it isn't listed.
+pub fn Listing.number_of(self, position: Size) -> Size { @numbers[position] }
 
 // Returns an outline for each of the answer's spaces.
 fn outlines_of(grid: Grid, answer: Answer) -> List<Outline> {
   claim result.size == answer.spaces.size
-  claim every label, outline in result { outline.describes(grid, answer, label, past_last(grid)) }
+  claim every position, outline in result {
+    outline.describes(grid, answer, position, past_last(grid))
+  }
 
   var outlines = List<Outline?>.filled(answer.spaces.size, none)
   for row in 0..grid.height {
@@ -121,9 +128,16 @@ fn outlines_of(grid: Grid, answer: Answer) -> List<Outline> {
 
       cell = Cell { row, column }
       spec before = outlines
-      if answer.label_at(grid, cell) is some(label) {
-        outlines[label] = with_cell(outlines[label], cell, borders_unknown(grid, cell))
-        proof adding_a_cell(before[label], outlines[label] else never, grid, answer, label, cell)
+      if answer.position_at(grid, cell) is some(position) {
+        outlines[position] = with_cell(outlines[position], cell, borders_unknown(grid, cell))
+        proof adding_a_cell(
+          before[position],
+          outlines[position] else never,
+          grid,
+          answer,
+          position,
+          cell,
+        )
       }
 
       proof passing_a_cell(before, outlines, grid, answer, cell)

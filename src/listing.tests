@@ -36,9 +36,10 @@ test "each number has its own space's cells, with their count and edges" (map: P
   expect listing.spaces.size == expected.size and listing.no_data_cells == unknown.size
 
   for index, space in expected {
-    cells = all.filter(cell => answer.label_at(grid, cell) == answer.label_at(grid, space.first))
+    cells =
+      all.filter(cell => answer.position_at(grid, cell) == answer.position_at(grid, space.first))
     expect cells == all.filter(
-      cell => answer.label_at(grid, cell).map(it => listing.number_of(it)) == index + 1
+      cell => answer.position_at(grid, cell).map(it => listing.number_of(it)) == index + 1
     )
 
     rows = cells.map(cell => cell.row).sorted()

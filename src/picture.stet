@@ -29,8 +29,10 @@ table ground_color(use: Use) -> Str? {
 // listing, every space is shown.
 pub fn draw(grid: Grid, answer: Answer, tiles: [Tile], listing: Listing?) -> Html {
   var chosen = List<Size?>()
-  for label, shade in shades.choose(grid, answer, greens.size) {
-    chosen.push(if listing is some(listed) and listed.number_of(label) == 0 { none } else { shade })
+  for position, shade in shades.choose(grid, answer, greens.size) {
+    chosen.push(
+      if listing is some(listed) and listed.number_of(position) == 0 { none } else { shade }
+    )
   }
 
   shown = chosen.count(shade => shade is not none)
@@ -80,7 +82,7 @@ fn paths_by_color(grid: Grid, answer: Answer, chosen: [Size?]) -> Map<Text, Path
 }
 
 fn color_at(grid: Grid, answer: Answer, chosen: [Size?], cell: Cell) -> Str? {
-  if answer.label_at(grid, cell) is some(label) and chosen[label] is some(shade) {
+  if answer.position_at(grid, cell) is some(position) and chosen[position] is some(shade) {
     return greens[shade]
   }
 

@@ -55,7 +55,7 @@ test "cells that touch, even at a corner, share a shade just when they're in one
       cell => (cell.row - a.row).abs() <= 1 and (cell.column - a.column).abs() <= 1
     ) {
       expect (colors.get(a) == colors.get(b))
-        == (answer.label_at(grid, a) == answer.label_at(grid, b))
+        == (answer.position_at(grid, a) == answer.position_at(grid, b))
     }
   }
 }
@@ -67,8 +67,8 @@ test "only a raster's listed spaces are green, and only its no-data cells are bl
   answer = single_machine.measure(grid)
   colors = colors_drawn(grid, Listing.new(grid, answer, raster.header, least_cells * 10_000))
   for cell in cells_of(grid.whole()) {
-    is_listed =
-      answer.label_at(grid, cell) is some(label) and answer.spaces[label].area >= least_cells
+    is_listed = answer.position_at(grid, cell) is some(position)
+      and answer.spaces[position].area >= least_cells
     expect (colors.get(cell) is some(color) and greens.has(color)) == is_listed
     expect colors.has(cell) == (grid.at(cell) != :no_data)
   }

@@ -47,8 +47,8 @@ fn corner_neighbors(grid: Grid, answer: Answer) -> List<List<Size>> {
   for row in 1..grid.height {
     for column in 1..grid.width {
       for (above, below) in [(column - 1, column), (column, column - 1)] {
-        upper = answer.label_at(grid, Cell { row: row - 1, column: above }) else continue
-        lower = answer.label_at(grid, Cell { row, column: below }) else continue
+        upper = answer.position_at(grid, Cell { row: row - 1, column: above }) else continue
+        lower = answer.position_at(grid, Cell { row, column: below }) else continue
         if upper != lower {
           neighbors[upper].push(lower)
           neighbors[lower].push(upper)

@@ -13,9 +13,9 @@ test spaces_in {
   "ppppp\np...p\np.w.p\np...p\nppppp" => ["16 at (0, 0)", "1 at (2, 2)"]
 }
 
-test "each green cell has its space's label" {
+test "each green cell has its space's position" {
   grid = land.parse("p.pp")
   answer = measure(grid)
-  expect List.filled_by(4, column => answer.label_at(grid, Cell { row: 0, column }))
+  expect List.filled_by(4, column => answer.position_at(grid, Cell { row: 0, column }))
     == [0, none, 1, 1]
 }

@@ -1,31 +1,37 @@
 // Shows that a scan of the map in reading order keeps each outline true of the cells so far.
 part of listing
 
-spec fn is_outlined(so_far: Outline?, grid: Grid, answer: Answer, label: Int, end: Cell) -> Bool {
+spec fn is_outlined(
+  so_far: Outline?,
+  grid: Grid,
+  answer: Answer,
+  position: Int,
+  end: Cell,
+) -> Bool {
   match so_far {
-    some(outline) => outline.describes(grid, answer, label, end)
-    none => every cell: Cell { not is_in(grid, answer, label, end, cell) }
+    some(outline) => outline.describes(grid, answer, position, end)
+    none => every cell: Cell { not is_in(grid, answer, position, end, cell) }
   }
 }
 
 spec fn are_outlined(outlines: [Outline?], grid: Grid, answer: Answer, end: Cell) -> Bool {
-  every label, outline in outlines { is_outlined(outline, grid, answer, label, end) }
+  every position, outline in outlines { is_outlined(outline, grid, answer, position, end) }
 }
 
 proof fn skipping_cells(
   so_far: Outline?,
   grid: Grid,
   answer: Answer,
-  label: Int,
+  position: Int,
   end: Cell,
   next: Cell,
 ) {
-  require is_outlined(so_far, grid, answer, label, end)
+  require is_outlined(so_far, grid, answer, position, end)
   require every cell: Cell {
-    is_in(grid, answer, label, end, cell) == is_in(grid, answer, label, next, cell)
+    is_in(grid, answer, position, end, cell) == is_in(grid, answer, position, next, cell)
   }
 
-  claim is_outlined(so_far, grid, answer, label, next)
+  claim is_outlined(so_far, grid, answer, position, next)
 }
 
 proof fn adding_a_cell(
@@ -33,20 +39,21 @@ proof fn adding_a_cell(
   grown: Outline,
   grid: Grid,
   answer: Answer,
-  label: Int,
+  position: Int,
   added: Cell,
 ) {
-  require answer.has_label(grid, added, label), is_outlined(so_far, grid, answer, label, added)
+  require answer.has_position(grid, added, position),
+    is_outlined(so_far, grid, answer, position, added)
   require grown == with_cell(so_far, added, may_go_on(grid, added))
 
-  claim grown.describes(grid, answer, label, Cell { ..added, column: added.column + 1 })
+  claim grown.describes(grid, answer, position, Cell { ..added, column: added.column + 1 })
 
   next = Cell { ..added, column: added.column + 1 }
   counts_add(
     grid.all_cells(),
-    cell => is_in(grid, answer, label, added, cell),
+    cell => is_in(grid, answer, position, added, cell),
     cell => cell == added,
-    cell => is_in(grid, answer, label, next, cell),
+    cell => is_in(grid, answer, position, next, cell),
   )
 }
 
@@ -61,19 +68,19 @@ proof fn passing_a_cell(
 
   require cell.column < grid.width, after.size == before.size
   require are_outlined(before, grid, answer, cell)
-  require every label, outline in after {
-    if answer.has_label(grid, cell, label) {
-      is_outlined(outline, grid, answer, label, next)
+  require every position, outline in after {
+    if answer.has_position(grid, cell, position) {
+      is_outlined(outline, grid, answer, position, next)
     } else {
-      outline == before[label]
+      outline == before[position]
     }
   }
 
   claim are_outlined(after, grid, answer, next)
 
-  prove every label, outline in after { is_outlined(outline, grid, answer, label, next) } by {
-    if not answer.has_label(grid, cell, label) {
-      skipping_cells(outline, grid, answer, label, cell, next)
+  prove every position, outline in after { is_outlined(outline, grid, answer, position, next) } by {
+    if not answer.has_position(grid, cell, position) {
+      skipping_cells(outline, grid, answer, position, cell, next)
     }
   }
 }
@@ -86,7 +93,9 @@ proof fn ending_a_row(outlines: [Outline?], grid: Grid, answer: Answer, row: Siz
 
   claim are_outlined(outlines, grid, answer, next)
 
-  prove every label, outline in outlines { is_outlined(outline, grid, answer, label, next) } by {
-    skipping_cells(outline, grid, answer, label, end, next)
+  prove every position, outline in outlines {
+    is_outlined(outline, grid, answer, position, next)
+  } by {
+    skipping_cells(outline, grid, answer, position, end, next)
   }
 }
