@@ -49,6 +49,15 @@ pub spec fn Assembly.has_joined(self, a: Cell, b: Cell) -> Bool {
     and @joiner.root(piece_a) == @joiner.root(piece_b)
 }
 
+// What was joined stays joined.
+pub spec fn Assembly.keeps_joins_of(self, before: Assembly) -> Bool {
+  every a: Cell {
+    every b: Cell {
+      if before.has_joined(a, b) { @has_joined(a, b) }
+    }
+  }
+}
+
 // Whether a cell of one piece is a neighbor of a cell of the other.
 pub spec fn Assembly.are_side_by_side(self, a: Size, b: Size) -> Bool {
   any cell_a: Cell {

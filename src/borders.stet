@@ -50,6 +50,10 @@ pub spec fn cell_inside(tile: Tile, border: Border) -> Cell? {
   none
 }
 
+// No proof calls the next two, which are checks in their own right. The claims on `Assembly.join`
+// and `Stitcher` take `spaces.are_neighbors` on trust. These judge `border_of` by plain rows and
+// columns, so they would catch a slip that it shared with the spec functions.
+
 // Two cells only share a border if they're one step apart, so a corner is never enough.
 pub proof fn only_neighbors_share_a_border(a: Cell, side_a: Side, b: Cell, side_b: Side) {
   require a != b, border_of(a, side_a) == border_of(b, side_b)
@@ -57,6 +61,7 @@ pub proof fn only_neighbors_share_a_border(a: Cell, side_a: Side, b: Cell, side_
   claim (a.row - b.row).abs() + (a.column - b.column).abs() == 1
 }
 
+// Two cells that are one step apart give the same name to the border between them.
 pub proof fn neighbors_share_a_border(a: Cell, b: Cell) {
   claim if b.row == a.row + 1 and b.column == a.column {
     border_of(a, :bottom) == border_of(b, :top)

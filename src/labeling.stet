@@ -174,11 +174,7 @@ fn add_strip(edit assembly: Assembly, row: Size, left: Size, right: Size) -> Str
   claim assembly.region == old assembly.region
   claim result.row == row and result.left == left and result.right == right
   claim adds((old assembly).owners, assembly.owners, result)
-  claim every a: Cell {
-    every b: Cell {
-      if (old assembly).has_joined(a, b) { assembly.has_joined(a, b) }
-    }
-  }
+  claim assembly.keeps_joins_of(old assembly)
 
   spec home = Region {
     grid: assembly.region.grid,
@@ -203,11 +199,7 @@ fn join_rows(edit assembly: Assembly, above: [Strip], below: [Strip]) {
   }
 
   claim assembly.region == old assembly.region and identical(assembly.owners, old assembly.owners)
-  claim every a: Cell {
-    every b: Cell {
-      if (old assembly).has_joined(a, b) { assembly.has_joined(a, b) }
-    }
-  }
+  claim assembly.keeps_joins_of(old assembly)
 
   claim every upper in above {
     every lower in below {

@@ -101,7 +101,7 @@ fn join_contacts(
 ) {
   proved require are_ready(assembly, loose, contacts, pieces)
 
-  claim keeps_joins(old assembly, assembly)
+  claim only_joins(old assembly, assembly)
   claim are_joined(assembly, old loose, loose, contacts, pieces)
 
   for at, contact in contacts {

@@ -148,11 +148,7 @@ proof fn rows_are_joined(
 ) {
   require identical(after.owners, before.owners), is_joined_above(before, row)
   require is_row(before.owners, row - 1, above), is_row(before.owners, row, below)
-  require every a: Cell {
-    every b: Cell {
-      if before.has_joined(a, b) { after.has_joined(a, b) }
-    }
-  }
+  require after.keeps_joins_of(before)
 
   require every upper in above {
     every lower in below {

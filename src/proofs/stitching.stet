@@ -42,19 +42,14 @@ spec fn adds_tile(before: Assembly, after: Assembly, summary: Summary, pieces: [
         if home.connects(shape.first, cell) { after.owners.get(cell) == pieces[at] }
       }
     })
-    and every a: Cell {
-      every b: Cell {
-        if before.has_joined(a, b) { after.has_joined(a, b) }
-      }
-    }
+    and after.keeps_joins_of(before)
 }
 
-spec fn keeps_joins(before: Assembly, after: Assembly) -> Bool {
-  after.region == before.region and identical(after.owners, before.owners) and every a: Cell {
-    every b: Cell {
-      if before.has_joined(a, b) { after.has_joined(a, b) }
-    }
-  }
+// More pieces may have been joined, and nothing else has changed.
+spec fn only_joins(before: Assembly, after: Assembly) -> Bool {
+  after.region == before.region
+    and identical(after.owners, before.owners)
+    and after.keeps_joins_of(before)
 }
 
 // No border is reported twice, and a piece that's waiting at one is a neighbor of the contact's.
@@ -158,7 +153,7 @@ proof fn stays_stitched(
     if summary.tile.holds(cell) { not before.owners.has(cell) }
   }
 
-  require adds_tile(before, unjoined, summary, pieces), keeps_joins(unjoined, after)
+  require adds_tile(before, unjoined, summary, pieces), only_joins(unjoined, after)
   require are_joined(after, was_loose, loose, summary.contacts, pieces)
 
   claim is_stitched(after, loose)
