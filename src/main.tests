@@ -1,6 +1,6 @@
 // The maps and helpers for running the real main on a simulated machine. Most of the tests that use
 // them are beside the module that they're about.
-import server/scenarios { CommandResult, run_command, write_file }
+import server/scenarios { CommandResult, read_file, run_command, write_file }
 
 // README.md's symbol map.
 pub const park = "pp..\npw.#\n..pp\n~.pp\n.ppp\n"
@@ -82,7 +82,42 @@ pub fn refusal(message: Str) -> CommandResult {
   CommandResult { exit_code: 2, stderr: "map-tiles: {message}\n" }
 }
 
-test "the default faults and seed give README.md's sample run, and another seed doesn't"
+test "README.md's first example runs as shown" with scenarios {
+  expected = """
+    Green spaces, largest first
+    space  cells      m2    west   south    east   north  cut
+        1      2  200.00  500.00  210.00  520.00  220.00  yes
+        2      1  100.00  520.00  200.00  530.00  210.00  yes
+
+    Patchwork
+    width  height  x  y
+        3       2  0  0
+
+    Summary
+    green spaces: 2, with 3 of the map's 6 cells
+    too small to list: 0, with 0 of the map's 6 cells
+    cells with no data: 1
+    tiles accepted: 1, the last at 0.025215s
+    tiles quartered: 0 for memory, 0 for time, 0 for silence
+    results dropped: 0 late, 0 inside a larger tile, 0 repeated
+    messages: 3 sent, 0 lost, 0 repeated, 0 stalled
+    areas and connections match a single machine's
+
+    """
+  csv = """
+    space,cells,m2,west,south,east,north,cut
+    1,2,200.00,500.00,210.00,520.00,220.00,yes
+    2,1,100.00,520.00,200.00,530.00,210.00,yes
+
+    """
+  with_tool(() => {
+    expect run_command("measure town.asc --green 10,41-43 --csv spaces.csv")
+      == CommandResult { stdout: expected }
+    expect read_file("spaces.csv") == csv
+  })
+}
+
+test "the default faults and seed give README.md's symbol map's run, and another seed doesn't"
     with scenarios {
   ending = """
     tiles accepted: 4, the last at 0.189746s
