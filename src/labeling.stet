@@ -85,6 +85,7 @@ pub fn label(grid: Grid, tile: Tile, edit meter: Meter) -> Summary {
   var assembly = Assembly.new(proof_only(Region { grid, tile }))
   var contacts = List<Contact>(), above = List<Strip>()
   for row in tile.top..tile.bottom {
+    // The tile's green above this row has been added, and all of its neighbors are joined.
     invariant assembly.region == Region { grid, tile }
     invariant has_reached(assembly, row, tile.left) and is_joined_above(assembly, row)
     invariant is_row(assembly.owners, row - 1, above)

@@ -18,6 +18,7 @@ spec fn are_outlined(outlines: [Outline?], grid: Grid, answer: Answer, end: Cell
   every position, outline in outlines { is_outlined(outline, grid, answer, position, end) }
 }
 
+// Moving past cells that aren't in a space leaves its outline true.
 proof fn skipping_cells(
   so_far: Outline?,
   grid: Grid,
