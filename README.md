@@ -4,8 +4,8 @@ This program tells a city planner how large each connected green space is. You g
 raster from a GIS and say which classes are green, and it gives you a table of the spaces. Cells
 belong to one space if they share a side, and not if they only touch at a corner.
 
-It also shows how many machines could share that job. Simulated workers each measure a rectangle of
-the map, called a tile, and send their results over a faulty network to be stitched together.
+It also shows how several machines could share that job. Simulated workers each measure a rectangle
+of the map, called a tile, and send their results over a faulty network to be stitched together.
 
 ## Measuring a raster
 Run these commands in the project's folder. They build the program, write a raster of six cells and
@@ -64,7 +64,7 @@ These options choose what's listed and saved:
 - `--csv PATH` saves the table.
 - `--labels PATH` saves a raster in which each cell has its listed space's number, -1 for no data,
   or else 0.
-- `--picture PATH` shows only the listed spaces as green, and leaves no data blank.
+- `--picture PATH` draws the map as an SVG. Only the listed spaces are green, and no data is blank.
 
 The program exits with 2 for a bad map or option, and 3 if a file can't be saved. An option that's
 given a value twice is refused, even if it's the same value. `--trace` and `--raster` take no value,
@@ -218,7 +218,7 @@ a checkerboard of 4 million cells takes 570 MB.
 
 `city --raster` prints the made-up city with classes 1 to 5 for `p w # . ~`, so survey it with
 `--green 1-2`. At 100 million cells, with the CSV and labels, that takes about 10 seconds and 1.3 GB.
-Random specks of that size, with 13 million spaces and all three files, take a minute and 5.3 GB.
+Random specks of that size, with 13 million spaces and all three files, take a minute and 5 GB.
 
 ## Small tiles
 A tile is quartered when no answer comes, so a bad network shreds the patchwork. `--min-tile N` says
@@ -238,12 +238,12 @@ another of them, or the file that the report goes to, as in `--csv out > out` or
 A stream's own name, such as /dev/stdout or /dev/fd/1, is allowed, so `--csv /dev/stdout > out` puts
 the CSV ahead of the report. The program can't see past a pipe, so `--csv out | tee out` isn't refused.
 
+A survey whose report would go into the map, as with `>> town.asc`, is refused too. But with
+`> town.asc`, the shell empties the map before the program starts.
+
 The files are saved before the report is printed, so `| head` doesn't lose them. But a pipe that
 closes during `--trace` ends the survey there. If a save fails, the other files are still saved and
 the report is still printed.
-
-A survey whose report would go into the map, as with `>> town.asc`, is refused too. But with
-`> town.asc`, the shell empties the map before the program starts.
 
 There are two more limits:
 - A piped map's file is protected only if the map arrives byte for byte. If `tr` or `sed` changes it
